@@ -1,0 +1,54 @@
+fn binary(header: Str, raster: [u8]) -> List<u8> { concat([header, raster]) }
+
+expect decode("P2 3 2 255 0 1 2 253 254 255")
+  == Picture { width: 3, height: 2, pixels: [0, 1, 2, 253, 254, 255] }
+
+test "comments and any spacing are allowed between numbers" {
+  expect decode("P2# made by hand\r\n2\t1 # size\n#\n255\n7\n8\n").pixels == [7, 8]
+  expect decode(binary("P5 2 1 255# white\n", [7, 8])).pixels == [7, 8]
+}
+
+test "binary pixels may look like spaces or comments" {
+  expect decode(binary("P5 3 1 255\n", "\n# ")).pixels == [10, 35, 32]
+}
+
+test "pixels are scaled by the file's value for white" {
+  expect decode("P2 3 1 2 0 1 2").pixels == [0, 128, 255]
+  expect decode(binary("P5 3 1 65535\n", [0, 255, 128, 0, 255, 255])).pixels == [1, 128, 255]
+  expect decode(binary("P5 1 1 256\n", [1, 0])).pixels == [255]
+}
+
+test "a damaged picture is refused, with the reason" {
+  expect decode(each("", "P", "P6 1 1 255 abc", "GIF89a")) fails :not_pgm
+  expect decode(
+    each("P2 x 1 255 0", "P2 -1 1 255 0", "P2 1 1 255 x", "P5 1 1 255xy")
+  ) fails :bad_number
+}
+
+expect decode("P2 99999999999999999999 1 255 0") fails :bad_number
+expect decode(each("P2 0 1 255", "P2 1 0 255")) fails :no_pixels
+expect decode(each("P2 1 1 0 0", "P2 1 1 65536 0")) fails :bad_white
+expect decode(each("P2 1 1 9 10", "P5 1 1 9 a")) fails :bad_pixel
+expect decode(each("P2 2 1 255 100", "P5 2 1 255 a", "P5 1 1 999 a")) fails :cut_short
+expect decode("P5 9000000000000000000 9000000000000000000 255 a") fails :cut_short
+expect decode(each("P2 1 1 255 0 0", "P5 1 1 255 ab")) fails :extra_data
+
+type Side = Int where 1 <= it <= 6
+
+test "both forms read back as they were written" (width: Side, height: Side, values: [u8; 36]) {
+  pixels = copy values[..width * height]
+  expected = Picture { width, height, pixels }
+  expect decode(binary("P5\n{width} {height}\n255\n", pixels)) == expected
+  expect decode("P2\n{width} {height}\n255\n{pixels.map(value => "{value}").join(" ")}") == expected
+}
+
+test "a binary picture that's cut anywhere is refused" {
+  whole = "P5 # pet\n3 2 255\nabcdef"
+  expect decode(whole[..each(0..whole.size)]) fails _
+}
+
+test "no damage makes the reader panic" (position: u8, new_byte: u8, is_plain: Bool) {
+  var bytes = binary(if is_plain { "P2 #\n2 1 300 0 299\n" } else { "P5 #\n2 1 30000\nabcd" }, [])
+  bytes[position % bytes.size] = new_byte
+  _ = decode(bytes) catch _ { return }
+}
