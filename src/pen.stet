@@ -51,9 +51,18 @@ fn distance_to_line(point: Point, from: Point, to: Point) -> F64 {
   (point - between(from, to, share.clamp(0.0, 1.0))).length()
 }
 
+// The range of rows or columns that a line from `a` to `b` may touch.
+fn span(a: F64, b: F64, radius: F64, size: Size) -> (Int, Int) {
+  low = (min(a, b) - radius).floor()
+  high = (max(a, b) + radius).ceil()
+  (low.to_int_clamped(0, size), high.to_int_clamped(0, size))
+}
+
 fn draw_line(edit shape: Patch, from: Point, to: Point, radius: F64) {
-  for y in 0..patch.height {
-    for x in 0..patch.width {
+  (left, right) = span(from.x, to.x, radius, patch.width)
+  (top, bottom) = span(from.y, to.y, radius, patch.height)
+  for y in top..bottom {
+    for x in left..right {
       center = vec2(F64(x) + 0.5, F64(y) + 0.5)
       covered = (radius + 0.5 - distance_to_line(center, from, to)).clamp(0.0, 1.0)
       edit ink = shape[y * patch.width + x]
