@@ -1,0 +1,37 @@
+fn strip(pixels: [u8]) -> Picture { Picture { width: pixels.size, height: 1, pixels } }
+
+fn inks(pixels: [u8], gamma: Gamma = 1.0) -> List<u8> {
+  curve = curve_for(strip(pixels), gamma, 100)
+  pixels.map(shade => curve[shade])
+}
+
+test "a faded picture is stretched over all that can be typed" {
+  expect inks([80, 120, 160]) == [100, 50, 0]
+}
+
+test "gamma moves only the middle tones" {
+  expect inks([0, 50, 200], gamma: 2.0) == [100, 50, 0]
+  expect inks([0, 100, 200], gamma: 0.5) == [100, 75, 0]
+}
+
+test "a speck and a glint don't stop the stretching" {
+  pixels = concat([[0, 255], List.filled(99, u8(80)), List.filled(99, u8(160))])
+  expect inks(pixels) == concat([[100, 0], List.filled(99, u8(100)), List.filled(99, u8(0))])
+}
+
+test "a picture that's nearly one shade is left as it is" {
+  expect inks([255]) == [0]
+  expect inks([0]) == [100]
+  expect inks([250, 255]) == [2, 0]
+}
+
+test "a lighter shade never gets more ink, and white gets none" (
+  first: u8,
+  rest: List<u8>,
+  gamma: Gamma,
+  darkest: u8,
+) {
+  curve = curve_for(strip([first] + rest), gamma, darkest)
+  expect curve.reversed().is_sorted()
+  expect curve[0] == darkest and curve[255] == 0
+}
