@@ -1,0 +1,22 @@
+// The keys that the owner's machine has.
+import ./font { Key, space }
+
+// What an American office machine of the 1960s could type.
+pub const usual_keys =
+  "ABCDEFGHIJKLMNOPQRSTUVWXYZabcdefghijklmnopqrstuvwxyz0123456789" + `!"#$%&'()*+,-./:;=?@_`
+
+// Returns the keys that are listed and not broken, once each and in ASCII order. The space bar is
+// always among them.
+pub fn usable_keys(listed: Str, broken: Str) -> List<Key> {
+  var keys: List<Key> = [space]
+  for key in space + 1..='~' {
+    if listed.bytes.has(key) and not broken.bytes.has(key) { keys.push(key) }
+  }
+
+  keys
+}
+
+// Returns the listed keys that we can't use, such as ½, because the font has no shape for them.
+pub fn shapeless_keys(listed: Str) -> List<Char> {
+  Set.of(listed.char_list().filter(key => key is not ' '..='~' and not key.is_space())).keys()
+}
