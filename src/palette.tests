@@ -1,0 +1,22 @@
+import ./keyboard
+
+fn palette_of(listed: Str) -> Palette { Palette(keyboard.usable_keys(listed, "")) }
+
+test "each pair is listed once, from the lightest to the darkest" {
+  names = palette_of("M.").pairs.map(pair => "{Char(pair.first)}{Char(pair.second)}")
+  expect names == ["  ", ". ", "..", "M ", "M.", "MM"]
+}
+
+test "the usual keys make a few thousand pairs" {
+  expect palette_of(keyboard.usual_keys).pairs.size == 84 * 85 / 2
+}
+
+test "a patch that looks just like a pair gets that pair" {
+  palette = palette_of(`/\-|oX`)
+  for at, pair in palette.pairs { expect palette.closest(palette.looks[at]) == pair }
+}
+
+test "heavier keys can type a darker black" {
+  expect palette_of("").darkest() == 0
+  expect 0 < palette_of(".").darkest() < palette_of(".M").darkest() < palette_of(".MW").darkest()
+}
