@@ -8,7 +8,7 @@ pub data Pair { first: Key, second: Key }
 
 pub fn Pair.ink(self) -> Patch { patch.overstrike(font.shape(@first), font.shape(@second)) }
 
-// The pairs go from the lightest to the darkest, and `looks` has what each one looks like.
+// The pairs go from the lightest to the darkest, and `looks` has each one's softened ink.
 pub type Palette { pairs: List<Pair>, looks: List<Patch> }
   where not pairs.is_empty() and looks.size == pairs.size
 
@@ -25,12 +25,20 @@ fn all_pairs(keys: [Key]) -> List<Pair> {
 pub fn Palette.new(keys: [Key]) -> Palette {
   require not keys.is_empty()
 
-  var pairs = all_pairs(keys)
-  pairs.sort_by_int(pair => patch.total_ink(pair.ink()))
-  Palette { pairs, looks: pairs.map(pair => pair.ink()) }
+  pairs = all_pairs(keys)
+  looks = pairs.map(pair => patch.soften(pair.ink()))
+  totals = looks.map(look => patch.total_ink(look))
+
+  var order = List.filled_by(pairs.size, at => at)
+  order.sort_by_int(at => totals[at])
+  Palette { pairs: order.map(at => pairs[at]), looks: order.map(at => looks[at]) }
 }
 
-// The mean ink of the darkest pair.
-pub fn Palette.darkest(self) -> u8 { u8(patch.total_ink(@looks[@looks.size - 1]) / patch.area) }
+// The ink to ask for where the picture is black. It's a fifth more than the darkest pair's mean,
+// so that eyes and noses get the heaviest pairs, and not just the most even ones.
+pub fn Palette.black(self) -> u8 {
+  darkest = patch.total_ink(@looks[@looks.size - 1]) / patch.area
+  u8(min(darkest + darkest / 5, 255))
+}
 
 pub fn Palette.closest(self, target: Patch) -> Pair { @pairs[search.closest(@looks, target)] }

@@ -17,6 +17,14 @@ test "a patch that looks just like a pair gets that pair" {
 }
 
 test "heavier keys can type a darker black" {
-  expect palette_of("").darkest() == 0
-  expect 0 < palette_of(".").darkest() < palette_of(".M").darkest() < palette_of(".MW").darkest()
+  expect palette_of("").black() == 0
+  expect 0 < palette_of(".").black() < palette_of(".M").black() < palette_of(".MW").black()
+}
+
+test "an even gray gets a pair with about as much ink" {
+  palette = palette_of(keyboard.usual_keys)
+  for gray in 30..=100 by 10 {
+    typed = patch.total_ink(palette.closest([u8(gray); patch.area]).ink()) / patch.area
+    expect (typed - gray).abs() <= 12
+  }
 }

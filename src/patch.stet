@@ -31,3 +31,40 @@ pub simd fn overstrike(a: Patch, b: Patch) -> Patch {
 
   both
 }
+
+// How far ink seems to spread, in pixels, when the page is seen from across the room.
+const blur_reach = 9
+
+// Blurs down each column, and returns the result with its rows and columns swapped. The patch is
+// mirrored at its edges, so that no ink is lost there.
+inline fn blur_and_turn(patch: Patch, columns: Size, rows: Size) -> Patch {
+  var padded = [u8(0); area + 2 * blur_reach * height]
+  for y in -blur_reach..rows + blur_reach {
+    from = if y < 0 { -1 - y } else if y >= rows { 2 * rows - 1 - y } else { y }
+    to = y + blur_reach
+    padded[to * columns..(to + 1) * columns].copy_from(patch[from * columns..(from + 1) * columns])
+  }
+
+  // The weights rise by 1 to the middle and fall again, so they add up to a square.
+  total_weight = u16((blur_reach + 1) * (blur_reach + 1))
+  var sums = [total_weight / 2; area]
+  for shift in 0..=2 * blur_reach {
+    weight = u16(blur_reach + 1 - (shift - blur_reach).abs())
+    for at in 0..area { sums[at] += u16(padded[shift * columns + at]) * weight }
+  }
+
+  var turned = blank
+  for y in 0..rows {
+    for x in 0..columns {
+      turned[x * rows + y] = u8(sums[y * columns + x] / total_weight)
+    }
+  }
+
+  turned
+}
+
+// What a patch looks like from across the room. Pixel for pixel, an even gray is closer to bare
+// paper than to any sharp letter, so matching sharp letters would lose all the middle tones.
+pub simd fn soften(patch: Patch) -> Patch {
+  blur_and_turn(blur_and_turn(patch, width, height), height, width)
+}

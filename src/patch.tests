@@ -23,3 +23,20 @@ test "a second strike never takes ink away, and the order makes no difference" (
 }
 
 test "a space leaves the paper as it was" (a: Patch) { expect overstrike(a, blank) == a }
+
+test "softening leaves an even gray as it is" (gray: u8) {
+  expect soften([gray; area]) == [gray; area]
+}
+
+test "softening moves ink around, and only rounding changes how much there is" (a: Patch) {
+  expect (total_ink(soften(a)) - total_ink(a)).abs() <= area
+}
+
+test "softened ink is still darkest where it was struck" {
+  var corner = blank
+  for y in 0..4 { corner[y * width + 8..(y + 1) * width].fill(255) }
+  soft = soften(corner)
+  expect soft[width - 1] == soft.max()
+  expect soft[width - 1] > soft[0] > 0
+  expect soft[area - 1] == 0
+}

@@ -45,7 +45,7 @@ fn cut_patch(page: Picture, curve: Curve, column: Size, line: Size) -> Patch {
 pub fn compose(source: Picture, paper: Grid, gamma: Gamma, palette: Palette) -> Portrait {
   grid = fit(source.width, source.height, paper)
   page = scaling.resize(source, grid.columns * patch.width, grid.lines * patch.height)
-  curve = contrast.curve_for(page, gamma, palette.darkest())
+  curve = contrast.curve_for(page, gamma, palette.black())
   pairs = parallel.filled_by(grid.columns * grid.lines, at => {
     palette.closest(cut_patch(page, curve, at % grid.columns, at / grid.columns))
   })
