@@ -6,6 +6,8 @@ import ./search
 // The key for each pass. Either may be the space bar, and both may be the same key.
 pub data Pair { first: Key, second: Key }
 
+pub fn Pair.swapped(self) -> Pair { Pair { first: @second, second: @first } }
+
 pub fn Pair.ink(self) -> Patch { patch.overstrike(font.shape(@first), font.shape(@second)) }
 
 // The pairs go from the lightest to the darkest, and `looks` has each one's softened ink.
