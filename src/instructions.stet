@@ -1,0 +1,58 @@
+// Writes out how to type a portrait.
+import ./font { space }
+import ./passes { Run }
+import ./portrait { Portrait }
+
+// Ten steps fit in 80 characters, and the typist can check the carriage's scale after each ten.
+const steps_per_row = 10
+
+const how_to_type = """
+  Use single spacing, and set the left margin as column 1. Type a line's first
+  pass, push the carriage back without feeding the paper, and type its second
+  pass on top. Then go on to the next line.
+
+  ␣ is the space bar. A number and × before a key say how often to press it.
+  Each row starts with the column that the carriage should be at.
+  """
+
+// Neither × nor ␣ can be a key, so no step can be misread, even where the key is a digit.
+fn add_step(edit text: Text, run: Run) {
+  text.add("  ")
+  if run.count > 1 { text.add("{run.count}×") }
+  if run.key == space { text.add("␣") } else { text.push(run.key) }
+}
+
+fn add_pass(edit text: Text, name: Str, runs: [Run]) {
+  if runs.is_empty() { text.add("  {name}  nothing\n") }
+
+  var column = 1
+  for row in runs.chunks(steps_per_row) {
+    label = if column == 1 { name } else { "" }
+    text.add("  {label.pad_end(name.size)}  col {"{column}".pad_start(3)}:")
+    for run in row {
+      add_step(edit text, run)
+      column += run.count
+    }
+
+    text.add("\n")
+  }
+}
+
+pub fn write(portrait: Portrait) -> Text {
+  (columns, lines) = (portrait.grid.columns, portrait.grid.lines)
+  var text = "A typewriter portrait, {columns.with_noun("column", "columns")} wide"
+  text.add(" and {lines.with_noun("line", "lines")} tall\n\n{how_to_type}\n")
+
+  for line in 0..lines {
+    both = passes.for_line(portrait.line(line))
+    if both.first.is_empty() and both.second.is_empty() {
+      text.add("\nLine {line + 1}: leave blank\n")
+    } else {
+      text.add("\nLine {line + 1}\n")
+      add_pass(edit text, "pass 1", both.first)
+      add_pass(edit text, "pass 2", both.second)
+    }
+  }
+
+  text
+}
