@@ -1,4 +1,6 @@
+import ./font { Key }
 import ./keyboard
+import ./sample
 
 const page = Grid { columns: 80, lines: 62 }
 
@@ -38,4 +40,56 @@ test "the preview has each pair's ink in its place" {
     (x, y) = (at % 36, at / 36)
     expect shade == 255 - pairs[y / 20 * 3 + x / 12].ink()[y % 20 * 12 + x % 12]
   }
+}
+
+// The spec's plain search. It tries every two keys in both orders, one pixel at a time, and breaks
+// ties as NOTES.md says: by less ink, and then by the keys.
+fn exhaustive_choices(keys: [u8], targets: [Patch]) -> List<Pair> {
+  var marks = List<(u8, u8, Patch)>()
+  for a in keys {
+    for b in keys {
+      marks.push((a, b, patch.soften(Pair { first: a, second: b }.ink())))
+    }
+  }
+
+  targets.map(target => {
+    scores = marks.map(((a, b, look)) => {
+      var difference = 0, ink = 0
+      for at in 0..patch.area {
+        difference += max(look[at], target[at]) - min(look[at], target[at])
+        ink += look[at]
+      }
+
+      (difference, ink, max(a, b), min(a, b))
+    })
+
+    (_, _, first, second) = scores.min() else panic("there's always the space bar")
+    Pair { first, second }
+  })
+}
+
+// The picture has to be just the grid's size, so that it isn't scaled.
+fn expect_exhaustive_choices(source: Picture, grid: Grid, keys: [Key]) {
+  palette = Palette(keys)
+  curve = contrast.curve_for(source, 1.8, palette.black())
+  var targets = List.filled(grid.columns * grid.lines, patch.blank)
+  for at, shade in source.pixels {
+    (x, y) = (at % source.width, at / source.width)
+    targets[y / 20 * grid.columns + x / 12][y % 20 * 12 + x % 12] = curve[shade]
+  }
+
+  expect compose(source, grid, 1.8, palette).pairs == exhaustive_choices(keys, targets)
+}
+
+test "each patch gets an exhaustive search's pair" (keys: [Key; 7], shades: [u8; 24]) {
+  source = scaling.resize(Picture { width: 6, height: 4, pixels: shades }, 36, 40)
+  usable = keyboard.usable_keys(keys.map(key => "{Char(key)}").join(""), "")
+  expect_exhaustive_choices(source, Grid { columns: 3, lines: 2 }, usable)
+}
+
+test "the sample pet gets an exhaustive search's pairs, from all the usual keys" {
+  set_time_limit(120s)
+  source = scaling.resize(sample.pet(), 120, 160)
+  keys = keyboard.usable_keys(keyboard.usual_keys, "")
+  expect_exhaustive_choices(source, Grid { columns: 10, lines: 8 }, keys)
 }
