@@ -1,7 +1,7 @@
 // Every mark that a machine can make by striking two keys in one place.
 import ./font { Key }
 import ./patch { Patch }
-import ./search
+import ./search { Candidates }
 
 // The key for each pass. Either may be the space bar, and both may be the same key.
 pub data Pair { first: Key, second: Key }
@@ -11,8 +11,8 @@ pub fn Pair.swapped(self) -> Pair { Pair { first: @second, second: @first } }
 pub fn Pair.ink(self) -> Patch { patch.overstrike(font.shape(@first), font.shape(@second)) }
 
 // The pairs go from the lightest to the darkest, and `looks` has each one's softened ink.
-pub type Palette { pairs: List<Pair>, looks: List<Patch> }
-  where not pairs.is_empty() and looks.size == pairs.size
+pub type Palette { pairs: List<Pair>, looks: Candidates }
+  where not pairs.is_empty() and looks.patches.size == pairs.size
 
 // Two keys leave the same ink in either order, so only one order is listed.
 fn all_pairs(keys: [Key]) -> List<Pair> {
@@ -33,14 +33,14 @@ pub fn Palette.new(keys: [Key]) -> Palette {
 
   var order = List.filled_by(pairs.size, at => at)
   order.sort_by_int(at => totals[at])
-  Palette { pairs: order.map(at => pairs[at]), looks: order.map(at => looks[at]) }
+  Palette { pairs: order.map(at => pairs[at]), looks: Candidates(order.map(at => looks[at])) }
 }
 
 // The ink to ask for where the picture is black. It's a fifth more than the darkest pair's mean,
 // so that eyes and noses get the heaviest pairs, and not just the most even ones.
 pub fn Palette.black(self) -> u8 {
-  darkest = patch.total_ink(@looks[@looks.size - 1]) / patch.area
+  darkest = patch.total_ink(@looks.patches[@pairs.size - 1]) / patch.area
   u8(min(darkest + darkest / 5, 255))
 }
 
-pub fn Palette.closest(self, target: Patch) -> Pair { @pairs[search.closest(@looks, target)] }
+pub fn Palette.closest(self, target: Patch) -> Pair { @pairs[@looks.closest(target)] }

@@ -13,7 +13,7 @@ test "the usual keys make a few thousand pairs" {
 
 test "a patch that looks just like a pair gets that pair" {
   palette = palette_of(`/\-|oX`)
-  for at, pair in palette.pairs { expect palette.closest(palette.looks[at]) == pair }
+  for at, pair in palette.pairs { expect palette.closest(palette.looks.patches[at]) == pair }
 }
 
 test "heavier keys can type a darker black" {
