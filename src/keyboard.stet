@@ -8,6 +8,10 @@ pub const usual_keys =
 // Returns the keys that are listed and not broken, once each and in ASCII order. The space bar is
 // always among them.
 pub fn usable_keys(listed: Str, broken: Str) -> List<Key> {
+  claim every key: Key {
+    result.has(key) == (key == space or (listed.bytes.has(key) and not broken.bytes.has(key)))
+  }
+
   var keys: List<Key> = [space]
   for key in space + 1..='~' {
     if listed.bytes.has(key) and not broken.bytes.has(key) { keys.push(key) }

@@ -64,6 +64,11 @@ fn read_picture(path: Path, preview: Path) -> Picture {
 }
 
 fn run(options: Options) {
+  // If there's a picture, the preview is only saved to a path that was found not to be its file.
+  claim before io.save(saved, _) {
+    options.picture is none or io.is_same_file(_, saved) returned false
+  }
+
   keys = choose_keys(options)
   preview: Path = if options.preview is some(file) { file.path() } else { "preview.png" }
   source = if options.picture is some(file) {

@@ -10,12 +10,18 @@ pub fn Pair.swapped(self) -> Pair { Pair { first: @second, second: @first } }
 
 pub fn Pair.ink(self) -> Patch { patch.overstrike(font.shape(@first), font.shape(@second)) }
 
+pub spec fn is_typable(pair: Pair, keys: [Key]) -> Bool {
+  keys.has(pair.first) and keys.has(pair.second)
+}
+
 // The pairs go from the lightest to the darkest, and `looks` has each one's softened ink.
-pub type Palette { pairs: List<Pair>, looks: Candidates }
+pub type Palette { pub readonly pairs: List<Pair>, looks: Candidates }
   where not pairs.is_empty() and looks.patches.size == pairs.size
 
 // Two keys leave the same ink in either order, so only one order is listed.
 fn all_pairs(keys: [Key]) -> List<Pair> {
+  claim every pair in result { is_typable(pair, keys) }
+
   var pairs = List<Pair>()
   for at, first in keys {
     for second in keys[..at + 1] { pairs.push(Pair { first, second }) }
@@ -26,6 +32,7 @@ fn all_pairs(keys: [Key]) -> List<Pair> {
 
 pub fn Palette.new(keys: [Key]) -> Palette {
   require not keys.is_empty()
+  claim every pair in result.pairs { is_typable(pair, keys) }
 
   pairs = all_pairs(keys)
   looks = pairs.map(pair => patch.soften(pair.ink()))
@@ -43,4 +50,8 @@ pub fn Palette.black(self) -> u8 {
   u8(min(darkest + darkest / 5, 255))
 }
 
-pub fn Palette.closest(self, target: Patch) -> Pair { @pairs[@looks.closest(target)] }
+pub fn Palette.closest(self, target: Patch) -> Pair {
+  claim @pairs.has(result)
+
+  @pairs[@looks.closest(target)]
+}

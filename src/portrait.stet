@@ -43,6 +43,9 @@ fn cut_patch(page: Picture, curve: Curve, column: Size, line: Size) -> Patch {
 }
 
 pub fn compose(source: Picture, paper: Grid, gamma: Gamma, palette: Palette) -> Portrait {
+  claim result.grid.columns <= paper.columns and result.grid.lines <= paper.lines
+  claim every pair in result.pairs { palette.pairs.has(pair) }
+
   grid = fit(source.width, source.height, paper)
   page = scaling.resize(source, grid.columns * patch.width, grid.lines * patch.height)
   curve = contrast.curve_for(page, gamma, palette.black())
