@@ -10,17 +10,28 @@ pub fn Pair.swapped(self) -> Pair { Pair { first: @second, second: @first } }
 
 pub fn Pair.ink(self) -> Patch { patch.overstrike(font.shape(@first), font.shape(@second)) }
 
+// What a patch of the picture is compared with.
+pub fn Pair.look(self) -> Patch { patch.soften(@ink()) }
+
+spec fn has_pair(pairs: [Pair], a: Key, b: Key) -> Bool {
+  pairs.has(Pair { first: a, second: b }) or pairs.has(Pair { first: b, second: a })
+}
+
 pub spec fn is_typable(pair: Pair, keys: [Key]) -> Bool {
   keys.has(pair.first) and keys.has(pair.second)
 }
 
-// The pairs go from the lightest to the darkest, and `looks` has each one's softened ink.
+// The pairs go from the lightest to the darkest.
 pub type Palette { pub readonly pairs: List<Pair>, looks: Candidates }
   where not pairs.is_empty() and looks.patches.size == pairs.size
+  claim every at in 0..@pairs.size { @looks.patches[at] == @pairs[at].look() }
 
 // Two keys leave the same ink in either order, so only one order is listed.
 fn all_pairs(keys: [Key]) -> List<Pair> {
   claim every pair in result { is_typable(pair, keys) }
+  claim every a in keys {
+    every b in keys { has_pair(result, a, b) }
+  }
 
   var pairs = List<Pair>()
   for at, first in keys {
@@ -33,14 +44,22 @@ fn all_pairs(keys: [Key]) -> List<Pair> {
 pub fn Palette.new(keys: [Key]) -> Palette {
   require not keys.is_empty()
   claim every pair in result.pairs { is_typable(pair, keys) }
+  claim every a in keys {
+    every b in keys { has_pair(result.pairs, a, b) }
+  }
 
   pairs = all_pairs(keys)
-  looks = pairs.map(pair => patch.soften(pair.ink()))
+  looks = pairs.map(pair => pair.look())
   totals = looks.map(look => patch.total_ink(look))
 
   var order = List.filled_by(pairs.size, at => at)
   order.sort_by_int(at => totals[at])
-  Palette { pairs: order.map(at => pairs[at]), looks: Candidates(order.map(at => looks[at])) }
+  sorted = order.map(at => pairs[at])
+
+  // Sorting loses no pair.
+  prove every at in 0..pairs.size { order.has(at) and sorted.has(pairs[at]) }
+
+  Palette { pairs: sorted, looks: Candidates(order.map(at => looks[at])) }
 }
 
 // The ink to ask for where the picture is black. It's a fifth more than the darkest pair's mean,
@@ -52,6 +71,9 @@ pub fn Palette.black(self) -> u8 {
 
 pub fn Palette.closest(self, target: Patch) -> Pair {
   claim @pairs.has(result)
+  claim every pair in @pairs {
+    patch.difference(result.look(), target) <= patch.difference(pair.look(), target)
+  }
 
   @pairs[@looks.closest(target)]
 }
