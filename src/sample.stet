@@ -35,24 +35,24 @@ fn Oval.paired(self) -> Oval { Oval { ..self, is_paired: true } }
 
 // Each list goes from the back to the front.
 const body: List<Oval> = [
-  oval(2, 98, 39, 50, 0.5).shaded(0.3).furry(),           // shoulders
-  oval(1, 64, 25, 34, 0.52).shaded(0.3).furry(),          // neck
+  oval(2, 98, 39, 50, 0.56).shaded(0.3).furry(),          // shoulders
+  oval(1, 64, 25, 34, 0.66).shaded(0.3).furry(),          // neck
   oval(0, 84, 16, 34, 1).blurred(4).shaded(0.1).furry(),  // chest
   oval(-2, 38, 26, 21, 0.04),                             // collar
-  oval(-2, 33, 25, 19, 0.42).furry(),                     // throat
+  oval(-2, 33, 25, 19.5, 0.72).furry(),                   // throat
   oval(-2, 65, 7, 7, 0.04),                               // name tag
   oval(-2, 65, 4.6, 4.6, 0.9),
 ]
 
 const head: List<Oval> = [
-  oval(0, 16, 26, 24, 0.6).shaded(0.2).furry(),    // cheeks
-  oval(0, -3, 29, 29, 0.62).shaded(0.22).furry(),  // skull
+  oval(0, 16, 26, 24, 0.7).shaded(0.2).furry(),    // cheeks
+  oval(0, -3, 29, 29, 0.68).shaded(0.22).furry(),  // skull
   oval(0, -2, 4.5, 28, 1).blurred(1.5),            // blaze
   oval(0, 20, 15, 15, 1).blurred(2),               // muzzle
   oval(0, 35, 15, 13, 0.95).shaded(0.1),           // chin
   oval(0, 30, 17, 11.5, 0.02),                     // mouth
   oval(0, 39, 8.6, 11.6, 0.05),                    // tongue
-  oval(0, 39, 7, 10, 0.7),
+  oval(0, 39, 7, 10, 0.85),
   oval(0, 37, 0.8, 7, 0.2),
   oval(9.5, 24, 11.5, 8.5, 1).tilted(-0.3).shaded(0.12).paired(),  // lips
   oval(0, 25, 1, 6, 0.05),
@@ -62,10 +62,10 @@ const head: List<Oval> = [
   oval(13, -12, 5, 2.4, 0.95).tilted(0.3).blurred(1.5).paired(),  // eyebrows
   oval(13.5, -1, 8.5, 8, 0.88).blurred(1.5).paired(),             // eyes
   oval(13, -1, 5.8, 6, 0).paired(),
-  oval(-14.8, -3, 1.9, 2, 1),
-  oval(11.2, -3, 1.9, 2, 1),
-  oval(27, -16, 9, 13, 0.2).tilted(-0.7).furry().paired(),  // ears
-  oval(35, 7, 10.5, 29, 0.22).tilted(-0.13).shaded(0.12).furry().paired(),
+  oval(-14.5, -2.6, 1.5, 1.6, 1),
+  oval(11.5, -2.6, 1.5, 1.6, 1),
+  oval(27, -16, 9, 13, 0.12).tilted(-0.7).furry().paired(),  // ears
+  oval(35, 7, 10.5, 29, 0.14).tilted(-0.13).shaded(0.12).furry().paired(),
 ]
 
 fn turned(point: Vec2, angle: F32) -> Vec2 {
