@@ -40,11 +40,7 @@ pub inline fn distance(a: Patch, b: Patch) -> Int {
   claim result == difference(a, b)
 
   var sum = 0
-  for at in 0..area {
-    invariant sum == difference_up_to(a, b, at)
-
-    sum += (Int(a[at]) - Int(b[at])).abs()
-  }
+  for at in 0..area { sum += (Int(a[at]) - Int(b[at])).abs() }
 
   sum
 }
@@ -53,11 +49,7 @@ pub fn total_ink(patch: Patch) -> Int {
   claim result == ink_of(patch)
 
   var sum = 0
-  for at in 0..area {
-    invariant sum == ink_up_to(patch, at)
-
-    sum += patch[at]
-  }
+  for at in 0..area { sum += patch[at] }
 
   sum
 }
