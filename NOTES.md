@@ -6,10 +6,29 @@
 - **Which pair wins a tie?** The spec asks for a plain search's choice, but gives no order to search
   in. We try pairs from the lightest to the darkest, equally dark ones in the ASCII order of their
   keys, and keep the first of the closest.
+- **What is a patch compared with?** With each pair's ink after blurring. Against sharp letters, a
+  sum of absolute differences gives every middle gray a blank.
+- **What if the owner doesn't say which keys the machine has?** We assume the usual ones, which
+  README.md lists.
 
 ## Rules that must always hold
 1. Each patch of my picture gets exactly the pair that trying every pair would pick, ties included.
 2. If I follow the instructions with the built-in letter shapes, I get the preview, pixel for pixel.
 3. I'm never asked to press a key that my machine doesn't have.
 4. The portrait fits on the paper that I said I have.
-5. My picture is never overwritten, and a damaged one is refused, not typed wrongly.
+5. The preview never overwrites my picture, and a picture that's cut short or malformed is refused.
+
+## Other rules
+- The portrait keeps the picture's shape, to the nearest character, and is as large as the paper
+  allows. A small picture is enlarged.
+- The picture's shades are stretched from bare paper to the darkest ink, leaving out its darkest and
+  lightest hundredths. A picture that's nearly all one shade isn't stretched.
+- Where two strikes overlap, the second darkens its share of what the first left bare. A key may be
+  struck twice in one place, which makes it darker.
+- Either key of a pair may go in the first pass, whichever makes longer runs. Spaces at the end of a
+  pass are left out.
+- A listed key with no built-in shape, such as ½, is named in a warning and isn't used. If no key but
+  the space bar is left, the run is refused.
+- Both forms of PGM are read (P2 and P5), at up to 16 bits. A file with several pictures is refused.
+- An existing preview is replaced. If it can't be saved, no instructions are printed.
+- The paper's size is limited only by what a PNG can hold, and by memory.
