@@ -1,15 +1,7 @@
 # Notes
 
 ## Open questions
-- **Is the space bar a key that the owner has to list?** We take it that every machine has a space
-  bar, and can return its carriage without feeding the paper.
-- **Which pair wins a tie?** The spec asks for a plain search's choice, but gives no order to search
-  in. We try pairs from the lightest to the darkest, equally dark ones in the ASCII order of their
-  keys, and keep the first of the closest.
-- **What is a patch compared with?** With each pair's ink after blurring. Against sharp letters, a
-  sum of absolute differences gives every middle gray a blank.
-- **What if the owner doesn't say which keys the machine has?** We assume the usual ones, which
-  README.md lists.
+None.
 
 ## Rules that must always hold
 1. Each patch of my picture gets exactly the pair that trying every pair would pick, ties included.
@@ -19,6 +11,12 @@
 5. The preview never overwrites my picture, and a picture that's cut short or malformed is refused.
 
 ## Other rules
+- Every machine has a space bar, listed or not, and can return its carriage without feeding the paper.
+- If the owner doesn't say which keys the machine has, the usual ones are assumed. README.md lists them.
+- A patch is compared with each pair's ink after blurring. Against sharp letters, a sum of absolute
+  differences would give every middle gray a blank.
+- A tie goes to the lighter pair, and between equally dark ones, to the first in the ASCII order of
+  their keys.
 - The portrait keeps the picture's shape, to the nearest character, and is as large as the paper
   allows. A small picture is enlarged.
 - The picture's shades are stretched from bare paper to the darkest ink, leaving out its darkest and
