@@ -7,10 +7,18 @@ const halves = "P2 12 5 1\n" + "0 0 0 0 0 0 1 1 1 1 1 1\n".repeat(5)
 
 const shades = "P2 4 4 9  0 1 2 3  4 5 6 7  8 9 0 5  9 2 7 0"
 
+const pet = """
+  P2 12 3 9
+  0 0 1 2 3 4 5 6 7 8 9 9
+  0 0 0 1 2 3 4 5 6 7 8 9
+  9 8 7 6 5 4 3 2 1 0 0 0
+  """
+
 fn with_tool(scene: fn()) {
   files = [
     ("halves.pgm", halves.bytes),
     ("shades.pgm", shades.bytes),
+    ("pet.pgm", pet.bytes),
     ("cut.pgm", "P5 9 9 9 a".bytes),
   ]
   scenarios.run(main, autostart: false, files: files, scene)
@@ -18,6 +26,23 @@ fn with_tool(scene: fn()) {
 
 fn refusal(message: Str) -> CommandResult {
   CommandResult { exit_code: 2, stderr: "petportrait: {message}\n" }
+}
+
+fn success(size: Str, lines: Str, warnings: Str = "") -> CommandResult {
+  stdout = """
+    A typewriter portrait, {size}
+
+    Use single spacing, and set the left margin as column 1. Type a line's first
+    pass, push the carriage back without feeding the paper, and type its second
+    pass on top. Then go on to the next line.
+
+    ␣ is the space bar. A number and × before a key say how often to press it.
+    Each row starts with the column that the carriage should be at.
+
+    {lines}
+
+    """
+  CommandResult { stdout, stderr: warnings }
 }
 
 test "a picture becomes instructions and a preview" with scenarios {
@@ -49,6 +74,120 @@ test "the owner's keys and paper are enough to type the preview" (
     expect read_file_bytes("out.png") == png.encode(typed.paper)
     expect typed.pressed.all(key => key == ' ' or (listed.has(key) and key != '.'))
     expect typed.paper.width <= 12 * columns and typed.paper.height <= 20 * lines
+  })
+}
+
+test "the keys of every --without are left out" with scenarios {
+  with_tool(() => {
+    lines = """
+      Line 1
+        pass 1  col   1:  2×M  Z  2×_  I  2×;  ,  :
+        pass 2  col   1:  $  2×p  R  V  ,  (  !  '
+
+      Line 2
+        pass 1  col   1:  3×'  T  7  2×l  5×_
+        pass 2  col   1:  "  2×7  ␣  ,  I  (  0  A  q  2×p
+      """
+
+    expect run_command("pet.pgm --columns 12 --without K --without Q --without @")
+      == success("12 columns wide and 2 lines tall", lines)
+  })
+}
+
+test "the keys of every --keys are used" with scenarios {
+  with_tool(() => {
+    lines = """
+      Line 1
+        pass 1  col   1:  6×M  4×.
+        pass 2  col   1:  2×M  2×.  2×␣  3×.
+
+      Line 2
+        pass 1  col   1:  ␣  3×.  8×M
+        pass 2  col   1:  2×␣  2×.  4×␣  4×.
+      """
+
+    expect run_command("pet.pgm --columns 12 --keys M --keys .")
+      == success("12 columns wide and 2 lines tall", lines)
+  })
+}
+
+test "a key that's listed and broken is left out, whichever comes first" with scenarios {
+  with_tool(() => {
+    lines = """
+      Line 1
+        pass 1  col   1:  2×o  .  4×o  3×.
+        pass 2  col   1:  3×W  o  .  2×␣  2×.
+
+      Line 2
+        pass 1  col   1:  ␣  2×.  9×o
+        pass 2  col   1:  2×␣  .  4×␣  .  2×o  2×.
+      """
+
+    expect run_command("pet.pgm --columns 12 --without M -k Mo --without : --keys .:W")
+      == success("12 columns wide and 2 lines tall", lines)
+  })
+}
+
+test "an empty list adds nothing and undoes nothing" with scenarios {
+  with_tool(() => {
+    lines = """
+      Line 1
+        pass 1  col   1:  5×o  5×.
+        pass 2  col   1:  2×o  3×␣  3×.
+
+      Line 2
+        pass 1  col   1:  ␣  5×.  6×o
+        pass 2  col   1:  4×␣  2×.  3×␣  3×.
+      """
+
+    expect run_command("pet.pgm --columns 12 --keys Mo. --keys '' --without M --without ''")
+      == success("12 columns wide and 2 lines tall", lines)
+  })
+}
+
+test "a run is refused if its lists leave only the space bar" with scenarios {
+  with_tool(() => {
+    lists = each("--keys Mo --without M --without o", "--keys ''", "--keys '' --keys ' '")
+    expect run_command("pet.pgm --columns 12 {lists}")
+      == refusal("there are no keys left to type with")
+  })
+}
+
+test "a key with no shape gets one warning, wherever it's listed" with scenarios {
+  with_tool(() => {
+    lines = """
+      Line 1
+        pass 1  col   1:  5×x  4×-
+        pass 2  col   1:  2×x  3×␣  -
+
+      Line 2
+        pass 1  col   1:  7×-  5×x
+        pass 2  col   1:  4×␣  3×-
+      """
+
+    lists = each("--keys ½x --keys -", "--keys ½x½ --keys ½ --keys -½")
+    warning = "petportrait: there's no letter shape for ½, so it won't be used\n"
+    expect run_command("pet.pgm --columns 12 {lists}")
+      == success("12 columns wide and 2 lines tall", lines, warning)
+  })
+}
+
+test "any other option that's repeated keeps its last value" with scenarios {
+  with_tool(() => {
+    lines = """
+      Line 1
+        pass 1  col   1:  3×M  3×.
+        pass 2  col   1:  3×␣  3×.
+      """
+
+    expect run_command("pet.pgm --columns 12 --keys M. --columns 6")
+      == success("6 columns wide and 1 line tall", lines)
+
+    earlier = "--lines 1 --gamma 9 -p first.png"
+    expect run_command("shades.pgm --keys M. {earlier} --lines 3 --gamma 1 -p last.png")
+      == run_command("shades.pgm --keys M. --lines 3 --gamma 1")
+    expect read_file_bytes("last.png") == read_file_bytes("preview.png")
+    expect read_file_bytes("first.png") is none
   })
 }
 

@@ -22,6 +22,17 @@ expect_exit 0 "$PROGRAM" --sample
 expect_text out '80 columns wide and 62 lines tall'
 test -s preview.png
 
+# Keys that are given in parts make the same portrait as they do in one list.
+"$PROGRAM" --sample --without IK --preview whole.png > whole
+expect_exit 0 "$PROGRAM" --sample --without I --without K
+cmp whole out
+cmp whole.png preview.png
+
+"$PROGRAM" --sample --keys M. --preview whole.png > whole
+expect_exit 0 "$PROGRAM" --sample --keys M --keys .
+cmp whole out
+cmp whole.png preview.png
+
 # A link is another name for the picture, and mustn't get it overwritten.
 printf 'P2 1 1 1 0' > pet.pgm
 ln -s pet.pgm link.png
