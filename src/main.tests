@@ -1,4 +1,5 @@
 // These tests run the real main on a simulated machine.
+import shlex
 import server/scenarios { CommandResult, read_file, read_file_bytes, run_command, start_command }
 import ./typist
 
@@ -169,6 +170,71 @@ test "a key with no shape gets one warning, wherever it's listed" with scenarios
     warning = "petportrait: there's no letter shape for ½, so it won't be used\n"
     expect run_command("pet.pgm --columns 12 {lists}")
       == success("12 columns wide and 2 lines tall", lines, warning)
+  })
+}
+
+// There are only a few, so that lists often share a key. On pet.pgm, the usual keys call for the
+// first three. The dash looks like an option, the comma like a separator, and ^ isn't a usual key.
+table SomeKey | text: Str {
+  letter      | "M"
+  comma       | ","
+  quote       | "'"
+  dash        | "-"
+  caret       | "^"
+  space       | " "
+  half        | "½"
+}
+
+table KeyOption | prefix: Str  | means_broken: Bool {
+  keys          | "--keys "    | false
+  short_keys    | "-k "        | false
+  keys_joined   | "--keys="    | false
+  broken        | "--without " | true
+  broken_joined | "--without=" | true
+}
+
+type SomeKeys = List<SomeKey> where it.size <= 3
+data KeyList { option: KeyOption, keys: SomeKeys }
+
+fn KeyList.text(self) -> Text { @keys.map(key => key.text).join("") }
+
+fn is_listed(key: Char, lists: [KeyList]) -> Bool {
+  if lists.all(list => list.option.means_broken) { return keyboard.usual_keys.char_list().has(key) }
+  lists.any(list => not list.option.means_broken and list.text().char_list().has(key))
+}
+
+fn is_broken(key: Char, lists: [KeyList]) -> Bool {
+  lists.any(list => list.option.means_broken and list.text().char_list().has(key))
+}
+
+test "all that's said about the keys counts, however it's split and ordered" (
+  drawn: [KeyList; 6],
+  picture_at: u8,
+) with scenarios {
+  // Six lists nearly always have a --keys among them, so try them without those too.
+  may_list_keys = each(true, false)
+  lists = drawn.filter(list => may_list_keys or list.option.means_broken)
+  var words = lists.map(list => "{list.option.prefix}{shlex.quote(list.text())}")
+  words.insert(Int(picture_at) % (words.size + 1), "pet.pgm --columns 12")
+
+  var working = ""
+  for key in u8('!')..='~' {
+    if is_listed(Char(key), lists) and not is_broken(Char(key), lists) { working.push(key) }
+  }
+
+  with_tool(() => {
+    outcome = run_command(words.join(" "))
+    expect outcome.stderr.count("no letter shape for ½") == Int(is_listed('½', lists))
+    expect outcome.exit_code == if working.is_empty() { 2 } else { 0 }
+    if outcome.exit_code == 0 {
+      pressed = typist.follow(outcome.stdout).pressed
+      expect pressed.all(key => key == ' ' or not is_broken(Char(key), lists))
+      expect pressed.all(key => key == ' ' or is_listed(Char(key), lists))
+    }
+
+    in_one_list = run_command("pet.pgm --columns 12 --keys {shlex.quote(working)} -p one.png")
+    expect outcome.stdout == in_one_list.stdout
+    expect read_file_bytes("preview.png") == read_file_bytes("one.png")
   })
 }
 
