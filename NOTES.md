@@ -6,13 +6,16 @@ None.
 ## Rules that must always hold
 1. Each patch of my picture gets exactly the pair that trying every pair would pick, ties included.
 2. If I follow the instructions with the built-in letter shapes, I get the preview, pixel for pixel.
-3. I'm never asked to press a key that my machine doesn't have.
+3. I'm never asked to press a key that my machine doesn't have, or one that I said is missing or
+   broken, wherever on the command line I said it. The space bar is the one exception.
 4. The portrait fits on the paper that I said I have.
 5. The preview never overwrites my picture, and a picture that's cut short or malformed is refused.
+6. Giving my keys in several lists gives the same instructions and preview as giving them in one.
 
 ## Other rules
 - Every machine has a space bar, listed or not, and can return its carriage without feeding the paper.
-- If the owner doesn't say which keys the machine has, the usual ones are assumed. README.md lists them.
+- The usual keys, which README.md lists, are assumed only if there's no `--keys` at all. An empty
+  list adds nothing and undoes nothing, so `--keys ''` alone leaves just the space bar.
 - A patch is compared with each pair's ink after blurring. Against sharp letters, a sum of absolute
   differences would give every middle gray a blank.
 - A tie goes to the lighter pair, and between equally dark ones, to the first in the ASCII order of
@@ -25,8 +28,8 @@ None.
   struck twice in one place, which makes it darker.
 - Either key of a pair may go in the first pass, whichever makes longer runs. Spaces at the end of a
   pass are left out.
-- A listed key with no built-in shape, such as ½, is named in a warning and isn't used. If no key but
-  the space bar is left, the run is refused.
+- A listed key with no built-in shape, such as ½, isn't used. It's named in one warning, however
+  often it's listed. If no key but the space bar is left, the run is refused.
 - Both forms of PGM are read (P2 and P5), at up to 16 bits. A file with several pictures is refused.
 - An existing preview is replaced. If it can't be saved, no instructions are printed.
 - The paper's size is limited only by what a PNG can hold, and by memory.

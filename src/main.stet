@@ -15,14 +15,14 @@ import ./sample
 
 // Prints instructions for typing a pet's portrait, and saves a preview of it.
 data Options {
-  picture: cli.File?,     // a grayscale picture, in the PGM format
-  sample: Bool,           // use Biscuit, the built-in beagle, in place of a picture
-  preview: cli.File?,     // where to save the preview, as a PNG (default: preview.png)
-  keys: cli.AnyText?,     // all that your machine can type (default: letters, digits, usual signs)
-  without: cli.AnyText?,  // keys that are missing or broken
-  columns: Columns = 80,  // the most characters across the page
-  lines: Lines = 62,      // the most lines down the page
-  gamma: Gamma = 1.8,     // higher for a lighter portrait, lower for a darker one
+  picture: cli.File?,          // a grayscale picture, in the PGM format
+  sample: Bool,                // use Biscuit, the built-in beagle, in place of a picture
+  preview: cli.File?,          // where to save the preview, as a PNG (default: preview.png)
+  keys: List<cli.AnyText>,     // keys that your machine has (default: letters, digits, usual signs)
+  without: List<cli.AnyText>,  // keys that are missing or broken
+  columns: Columns = 80,       // the most characters across the page
+  lines: Lines = 62,           // the most lines down the page
+  gamma: Gamma = 1.8,          // higher for a lighter portrait, lower for a darker one
 } where sample == (picture is none), "name a PICTURE or pass --sample, but not both"
 
 Options is cli.Cli {
@@ -37,13 +37,15 @@ type Failure = bad_input(Text) | write_failed(Text)
 
 fn print_message(message: Str) { Log.line("petportrait: {system.unquoted_line(message)}") }
 
+fn joined(lists: [cli.AnyText]) -> Text { lists.map(list => list.text()).join("") }
+
 fn choose_keys(options: Options) -> List<Key> {
-  listed = options.keys?.text() else keyboard.usual_keys
+  listed = if options.keys.is_empty() { keyboard.usual_keys } else { joined(options.keys) }
   for key in keyboard.shapeless_keys(listed) {
     print_message("there's no letter shape for {key}, so it won't be used")
   }
 
-  keys = keyboard.usable_keys(listed, broken: options.without?.text() else "")
+  keys = keyboard.usable_keys(listed, broken: joined(options.without))
   if keys == [font.space] {
     fail Failure.bad_input("there are no keys left to type with")
   }

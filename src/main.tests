@@ -141,7 +141,12 @@ test "an empty list adds nothing and undoes nothing" with scenarios {
         pass 2  col   1:  4×␣  2×.  3×␣  3×.
       """
 
-    expect run_command("pet.pgm --columns 12 --keys Mo. --keys '' --without M --without ''")
+    lists = each(
+      "--keys Mo. --keys '' --without M --without ''",
+      "--keys '' --without M --without '' --keys '' -k Mo.",
+    )
+
+    expect run_command("pet.pgm --columns 12 {lists}")
       == success("12 columns wide and 2 lines tall", lines)
   })
 }
@@ -254,6 +259,17 @@ test "any other option that's repeated keeps its last value" with scenarios {
       == run_command("shades.pgm --keys M. --lines 3 --gamma 1")
     expect read_file_bytes("last.png") == read_file_bytes("preview.png")
     expect read_file_bytes("first.png") is none
+  })
+}
+
+test "the help says which options can be repeated" with scenarios {
+  with_tool(() => {
+    help = run_command("--help").stdout
+    [keys, without] = help.lines().filter(line => line.contains("can be repeated")) else {
+      panic("expected two such options")
+    }
+
+    expect keys.contains("--keys KEYS") and without.contains("--without KEYS")
   })
 }
 
