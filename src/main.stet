@@ -37,9 +37,31 @@ type Failure = bad_input(Text) | write_failed(Text)
 
 fn print_message(message: Str) { Log.line("petportrait: {system.unquoted_line(message)}") }
 
-fn joined(lists: [cli.AnyText]) -> Text { lists.map(list => list.text()).join("") }
+spec fn mentions(lists: [cli.AnyText], key: Key) -> Bool {
+  any list in lists { list.text().bytes.has(key) }
+}
+
+spec fn can_press(options: Options, key: Key) -> Bool {
+  is_listed = if options.keys.is_empty() {
+    keyboard.usual_keys.bytes.has(key)
+  } else {
+    mentions(options.keys, key)
+  }
+
+  key == font.space or (is_listed and not mentions(options.without, key))
+}
+
+fn joined(lists: [cli.AnyText]) -> Text {
+  claim every key: Key { result.bytes.has(key) == mentions(lists, key) }
+
+  lists.map(list => list.text()).join("")
+}
 
 fn choose_keys(options: Options) -> List<Key> {
+  claim if succeeds {
+    every key: Key { result.has(key) == can_press(options, key) }
+  }
+
   listed = if options.keys.is_empty() { keyboard.usual_keys } else { joined(options.keys) }
   for key in keyboard.shapeless_keys(listed) {
     print_message("there's no letter shape for {key}, so it won't be used")
@@ -69,6 +91,13 @@ fn run(options: Options) {
   // If there's a picture, the preview is only saved to a path that was found not to be its file.
   claim before io.save(saved, _) {
     options.picture is none or io.is_same_file(_, saved) returned false
+  }
+
+  // The instructions are only written for a portrait that the owner's machine can type.
+  claim before instructions.write(written) {
+    every pair in written.pairs {
+      can_press(options, pair.first) and can_press(options, pair.second)
+    }
   }
 
   keys = choose_keys(options)
