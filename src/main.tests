@@ -216,6 +216,8 @@ test "all that's said about the keys counts, however it's split and ordered" (
   drawn: [KeyList; 6],
   picture_at: u8,
 ) with scenarios {
+  set_time_limit(120s)
+
   // Six lists nearly always have a --keys among them, so try them without those too.
   may_list_keys = each(true, false)
   lists = drawn.filter(list => may_list_keys or list.option.means_broken)
