@@ -1,3 +1,6 @@
+import random
+import ./plain
+
 type Side = Int where 1 <= it <= 9
 
 fn strip(pixels: [u8]) -> Picture { Picture { width: pixels.size, height: 1, pixels } }
@@ -21,4 +24,29 @@ test "shrinking skips no whisker" {
   var pixels = List.filled(20, picture.white)
   pixels[each(0..20)] = 0
   expect resize(strip(pixels), 3, 1).pixels.any(value => value < 250)
+}
+
+fn expect_plain_scaling(from: (Int, Int), to: (Int, Int), seed: u64) {
+  var rng = random.new(seed)
+  pixels = List.filled_by(from.0 * from.1, _ => u8(rng.below(256)))
+  source = Picture { width: from.0, height: from.1, pixels }
+  expect resize(source, to.0, to.1) == plain.resize(source, to.0, to.1)
+}
+
+// These take several spans and several strips.
+type Width = Int where 1 <= it <= 300
+type Height = Int where 1 <= it <= 40
+
+test "scaling gives the plain version's pixels" (
+  from: (Width, Height),
+  to: (Width, Height),
+  seed: u64,
+) {
+  expect_plain_scaling(from, to, seed)
+}
+
+test "it does so where one pixel takes many spans, or many strips take one pixel" {
+  expect_plain_scaling((2000, 3), (each(1, 2, 5, 12), 20), 1)
+  expect_plain_scaling((3, 2000), (12, each(1, 20)), 2)
+  expect_plain_scaling((1, 1), (300, 50), 3)
 }

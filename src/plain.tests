@@ -1,0 +1,49 @@
+// The plain version of each step, which the tests compare the fast one with. It shares no code
+// with that one, and has to stay so.
+import ./picture { Picture }
+
+// The old rows or columns that go into one new one, from `first` on. The weights add up to 1.
+type Blend { first: Size, weights: List<F32> }
+
+// The weights fall off in a straight line. When shrinking they reach as far as the next new pixel,
+// so that no old one is skipped.
+fn blend_for(at: Int, old_size: Size, new_size: Size) -> Blend {
+  scale = F64(old_size) / F64(new_size)
+  center = (F64(at) + 0.5) * scale
+  reach = max(scale, 1.0)
+  first = (center - reach).round().to_int_clamped(0, old_size)
+  end = (center + reach).round().to_int_clamped(0, old_size)
+
+  weights = List.filled_by(end - first, k => reach - (F64(first + k) + 0.5 - center).abs())
+  total = weights.sum()
+  Blend { first, weights: weights.map(weight => F32(weight / total)) }
+}
+
+fn add_row(edit sums: [F32], row: [u8], weight: F32) {
+  require row.size == sums.size
+
+  for x in 0..sums.size { sums[x] += F32(row[x]) * weight }
+}
+
+fn fill_row(edit row: [u8], source: Picture, down: Blend, across: [Blend]) {
+  var sums = List.filled(source.width, F32(0))
+  for k, weight in down.weights { add_row(edit sums, source.row(down.first + k), weight) }
+
+  for x, blend in across {
+    var sum: F32 = 0.5  // The conversion below rounds down.
+    for k, weight in blend.weights { sum += sums[blend.first + k] * weight }
+    row[x] = u8(sum.to_int_clamped(0, 255))
+  }
+}
+
+pub fn resize(source: Picture, width: Size, height: Size) -> Picture {
+  require width >= 1, height >= 1
+
+  var pixels = List.filled(width * height, picture.white)
+  across = List.filled_by(width, x => blend_for(x, source.width, width))
+  pixels.parallel_chunks(width, (first, edit row) => {
+    fill_row(edit row, source, blend_for(first / width, source.height, height), across)
+  })
+
+  Picture { width, height, pixels }
+}
