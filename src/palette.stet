@@ -2,6 +2,7 @@
 import ./font { Key }
 import ./patch { Patch }
 import ./search { Candidates }
+import ./tiles { Tiled }
 
 // The key for each pass. Either may be the space bar, and both may be the same key.
 pub data Pair { first: Key, second: Key }
@@ -21,10 +22,10 @@ pub spec fn is_typable(pair: Pair, keys: [Key]) -> Bool {
   keys.has(pair.first) and keys.has(pair.second)
 }
 
-// The pairs go from the lightest to the darkest.
+// The pairs go from the lightest to the darkest, so that a tie goes to the lighter.
 pub type Palette { pub readonly pairs: List<Pair>, looks: Candidates }
   where not pairs.is_empty() and looks.patches.size == pairs.size
-  claim every at in 0..@pairs.size { @looks.patches[at] == @pairs[at].look() }
+  claim every at in 0..@pairs.size { @looks.patches[at] == tiles.of(@pairs[at].look()) }
 
 // Two keys leave the same ink in either order, so only one order is listed.
 fn all_pairs(keys: [Key]) -> List<Pair> {
@@ -59,20 +60,21 @@ pub fn Palette.new(keys: [Key]) -> Palette {
   // Sorting loses no pair.
   prove every at in 0..pairs.size { order.has(at) and sorted.has(pairs[at]) }
 
-  Palette { pairs: sorted, looks: Candidates(order.map(at => looks[at])) }
+  Palette { pairs: sorted, looks: Candidates(order.map(at => tiles.of(looks[at]))) }
 }
 
 // The ink to ask for where the picture is black. It's a fifth more than the darkest pair's mean,
 // so that eyes and noses get the heaviest pairs, and not just the most even ones.
 pub fn Palette.black(self) -> u8 {
-  darkest = patch.total_ink(@looks.patches[@pairs.size - 1]) / patch.area
+  darkest = patch.total_ink(@pairs[@pairs.size - 1].look()) / patch.area
   u8(min(darkest + darkest / 5, 255))
 }
 
-pub fn Palette.closest(self, target: Patch) -> Pair {
+pub fn Palette.closest(self, target: Tiled) -> Pair {
   claim @pairs.has(result)
-  claim every pair in @pairs {
-    patch.difference(result.look(), target) <= patch.difference(pair.look(), target)
+  tested claim every pair in @pairs {
+    tiles.difference(tiles.of(result.look()), target)
+      <= tiles.difference(tiles.of(pair.look()), target)
   }
 
   @pairs[@looks.closest(target)]

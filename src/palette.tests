@@ -24,7 +24,7 @@ test "heavier keys can type a darker black" {
 test "an even gray gets a pair with about as much ink" {
   palette = palette_of(keyboard.usual_keys)
   for gray in 30..=100 by 10 {
-    typed = patch.total_ink(palette.closest([u8(gray); patch.area]).ink()) / patch.area
+    typed = patch.total_ink(palette.closest(tiles.of([u8(gray); patch.area])).ink()) / patch.area
     expect (typed - gray).abs() <= 12
   }
 }

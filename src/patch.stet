@@ -10,40 +10,12 @@ pub type Patch = [u8; area]
 
 pub const blank: Patch = [0; area]
 
-// The spec's measure of a match, over the first `count` pixels.
-pub spec fn difference_up_to(a: Patch, b: Patch, count: Int) -> Int {
-  if not (0 < count <= area) { return 0 }
-  difference_up_to(a, b, count - 1) + (Int(a[count - 1]) - Int(b[count - 1])).abs()
-}
-
-pub spec fn difference(a: Patch, b: Patch) -> Int { difference_up_to(a, b, area) }
-
 pub spec fn ink_up_to(a: Patch, count: Int) -> Int {
   if not (0 < count <= area) { return 0 }
   ink_up_to(a, count - 1) + a[count - 1]
 }
 
 pub spec fn ink_of(a: Patch) -> Int { ink_up_to(a, area) }
-
-// Two patches differ by at least as much as their totals of ink do.
-pub proof fn ink_limits_difference(a: Patch, b: Patch, count: Int) {
-  claim (ink_up_to(a, count) - ink_up_to(b, count)).abs() <= difference_up_to(a, b, count)
-
-  if 0 < count <= area { ink_limits_difference(a, b, count - 1) }
-}
-
-// The sum of the absolute differences between two patches' pixels.
-//
-// In a `simd fn` this becomes `vpsadbw`, which takes 32 pixels at once. The sum has to be an Int
-// for that: a narrower one takes five instructions in place of one.
-pub inline fn distance(a: Patch, b: Patch) -> Int {
-  claim result == difference(a, b)
-
-  var sum = 0
-  for at in 0..area { sum += (Int(a[at]) - Int(b[at])).abs() }
-
-  sum
-}
 
 pub fn total_ink(patch: Patch) -> Int {
   claim result == ink_of(patch)

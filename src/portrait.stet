@@ -6,6 +6,7 @@ import ./patch { Patch }
 import ./picture { Picture, white }
 import ./png
 import ./scaling
+import ./tiles
 
 // The only limit on the paper is the size of preview that a PNG can hold.
 pub type Columns = Int where 1 <= it <= png.max_side / patch.width
@@ -50,7 +51,7 @@ pub fn compose(source: Picture, paper: Grid, gamma: Gamma, palette: Palette) -> 
   page = scaling.resize(source, grid.columns * patch.width, grid.lines * patch.height)
   curve = contrast.curve_for(page, gamma, palette.black())
   pairs = parallel.filled_by(grid.columns * grid.lines, at => {
-    palette.closest(cut_patch(page, curve, at % grid.columns, at / grid.columns))
+    palette.closest(tiles.of(cut_patch(page, curve, at % grid.columns, at / grid.columns)))
   })
 
   Portrait { grid, pairs }

@@ -1,4 +1,7 @@
-fn flat(ink: u8) -> Patch { [ink; patch.area] }
+import random
+import ./patch { Patch }
+
+fn flat(ink: u8) -> Tiled { tiles.of([ink; patch.area]) }
 
 expect Candidates([flat(9)]).closest(flat(each(0, 9, 200))) == 0
 expect Candidates([flat(0), flat(100), flat(255)]).closest(flat(120)) == 1
@@ -11,7 +14,8 @@ test "the first of the closest wins a tie" {
 fn plain_closest(candidates: [Patch], target: Patch) -> Size {
   var best: Size = 0, best_distance = Int.max_value()
   for at, candidate in candidates {
-    gap = distance(candidate, target)
+    var gap = 0
+    for k in 0..patch.area { gap += (Int(candidate[k]) - Int(target[k])).abs() }
     if gap < best_distance { (best, best_distance) = (at, gap) }
   }
 
@@ -19,8 +23,8 @@ fn plain_closest(candidates: [Patch], target: Patch) -> Size {
 }
 
 fn expect_plain_answer(patches: [Patch], target: Patch) {
-  sorted = patches.sorted_by(each_patch => total_ink(each_patch))
-  expect Candidates(sorted).closest(target) == plain_closest(sorted, target)
+  candidates = Candidates(patches.map(pixels => tiles.of(pixels)))
+  expect candidates.closest(tiles.of(target)) == plain_closest(patches, target)
 }
 
 test "the search gives the plain one's answer" (first: Patch, rest: List<Patch>, target: Patch) {
@@ -39,4 +43,23 @@ fn speckled(inks: Speckles) -> Patch {
 
 test "it does so among many ties" (first: Speckles, rest: List<Speckles>, target: Speckles) {
   expect_plain_answer(([first] + rest).map(inks => speckled(inks)), speckled(target))
+}
+
+// Each has a few dots in five places, so the tiles' totals often tell the whole distance.
+fn dotted(edit rng: random.Rng, darkest: Int) -> Patch {
+  var dots = patch.blank
+  for row in 0..5 { dots[row * 48 + rng.below(12)] = u8(rng.below(darkest + 1)) }
+  dots
+}
+
+test "it does so with more groups than fit in one vector" {
+  set_time_limit(120s)
+  darkest = each(1, 4, 255)
+  var rng = random.new(u64(darkest))
+  patches = List.filled_by(1100, _ => dotted(edit rng, darkest))
+  candidates = Candidates(patches.map(pixels => tiles.of(pixels)))
+  for _ in 0..50 {
+    target = dotted(edit rng, darkest)
+    expect candidates.closest(tiles.of(target)) == plain_closest(patches, target)
+  }
 }

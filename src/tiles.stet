@@ -1,0 +1,82 @@
+// A patch in the order that the search wants: in square tiles, three across and five down.
+import ./patch { Patch }
+
+pub const side = 4
+pub const area = side * side
+pub const across = patch.width / side
+pub const down = patch.height / side
+pub const count = across * down
+
+// The tiles go row by row, as do the pixels in each. A blank one at the end fills up a vector.
+pub type Tiled = [u8; (count + 1) * area]
+
+// The total of each tile's pixels.
+pub type Ink = u16 where it <= 255 * area
+pub type Inks = [Ink; count + 1]
+
+pub const blank: Tiled = [0; 256]
+
+pub fn of(pixels: Patch) -> Tiled {
+  var tiled = blank
+  for tile in 0..count {
+    for row in 0..side {
+      from = (tile / across * side + row) * patch.width + tile % across * side
+      tiled.store_le32(tile * area + row * side, pixels.load_le32(from))
+    }
+  }
+
+  tiled
+}
+
+// Adds each two neighbors, in `a` and then in `b`.
+inline fn add_neighbors(a: [u32; 16], b: [u32; 16]) -> [u32; 16] {
+  var evens = [u32(0); 16], odds = [u32(0); 16]
+  for k in 0..16 {
+    evens[k] = if k < 8 { a[2 * k] } else { b[2 * k - 16] }
+  }
+
+  for k in 0..16 {
+    odds[k] = if k < 8 { a[2 * k + 1] } else { b[2 * k - 15] }
+  }
+
+  for k in 0..16 { evens[k] += odds[k] }
+  evens
+}
+
+pub inline fn inks(tiled: Tiled) -> Inks {
+  // Each lane adds up one row of a tile.
+  var rows = [[u32(0); 16]; 4]
+  for part in 0..4 {
+    for k in 0..16 {
+      four = tiled.load_le32(64 * part + 4 * k)
+      two = (four & 0x00ff_00ff) + ((four >> 8) & 0x00ff_00ff)
+      rows[part][k] = (two & 0xffff) + (two >> 16)
+    }
+  }
+
+  sums = add_neighbors(add_neighbors(rows[0], rows[1]), add_neighbors(rows[2], rows[3]))
+  var totals: Inks = [0; 16]
+  for k in 0..16 { totals[k] = u16(sums[k]) }
+  totals
+}
+
+// The spec's measure of a match, over the first `size` pixels.
+pub spec fn difference_up_to(a: Tiled, b: Tiled, size: Int) -> Int {
+  if not (0 < size <= a.size) { return 0 }
+  difference_up_to(a, b, size - 1) + (Int(a[size - 1]) - Int(b[size - 1])).abs()
+}
+
+pub spec fn difference(a: Tiled, b: Tiled) -> Int { difference_up_to(a, b, a.size) }
+
+// The sum of the absolute differences between two patches' pixels.
+//
+// In a `simd fn` this becomes `vpsadbw`, which takes 32 or 64 pixels at once. The sum has to be an
+// Int for that: a narrower one takes five instructions in place of one.
+pub inline fn distance(a: Tiled, b: Tiled) -> Int {
+  claim result == difference(a, b)
+
+  var sum = 0
+  for at in 0..a.size { sum += (Int(a[at]) - Int(b[at])).abs() }
+
+  sum
+}
