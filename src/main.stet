@@ -109,7 +109,11 @@ fn run(options: Options) {
   }
 
   paper = Grid { columns: options.columns, lines: options.lines }
-  typed = portrait.compose(source, paper, options.gamma, Palette(keys))
+  typed = if keys == palette.usual_keys {
+    portrait.compose(source, paper, options.gamma, palette.usual)
+  } else {
+    portrait.compose(source, paper, options.gamma, Palette(keys))
+  }
 
   io.save(preview, png.encode(typed.preview())) catch e {
     fail Failure.write_failed("can't save the preview: {e}")

@@ -1,5 +1,7 @@
 // Every mark that a machine can make by striking two keys in one place.
+import parallel
 import ./font { Key }
+import ./keyboard
 import ./patch { Patch }
 import ./search { Candidates }
 import ./tiles { Tiled }
@@ -50,7 +52,7 @@ pub fn Palette.new(keys: [Key]) -> Palette {
   }
 
   pairs = all_pairs(keys)
-  looks = pairs.map(pair => pair.look())
+  looks = parallel.map(pairs, pair => pair.look())
   totals = looks.map(look => patch.total_ink(look))
 
   var order = List.filled_by(pairs.size, at => at)
@@ -62,6 +64,10 @@ pub fn Palette.new(keys: [Key]) -> Palette {
 
   Palette { pairs: sorted, looks: Candidates(order.map(at => tiles.of(looks[at]))) }
 }
+
+// Most machines have the usual keys, so their palette is worked out when the program is built.
+pub const usual_keys: List<Key> = keyboard.usable_keys(keyboard.usual_keys, broken: "")
+pub const usual: Palette = Palette(usual_keys)
 
 // The ink to ask for where the picture is black. It's a fifth more than the darkest pair's mean,
 // so that eyes and noses get the heaviest pairs, and not just the most even ones.

@@ -28,3 +28,7 @@ test "an even gray gets a pair with about as much ink" {
     expect (typed - gray).abs() <= 12
   }
 }
+
+test "the palette that's built in is the one that a run would work out" {
+  expect usual == palette_of(keyboard.usual_keys)
+}
