@@ -1,7 +1,11 @@
-fn strip(pixels: [u8]) -> Picture { Picture { width: pixels.size, height: 1, pixels } }
+fn tally_of(pixels: [u8]) -> Tally {
+  var counts = [0; 256]
+  for shade in pixels { counts[shade] += 1 }
+  counts
+}
 
 fn inks(pixels: [u8], gamma: Gamma = 1.0) -> List<u8> {
-  curve = curve_for(strip(pixels), gamma, 100)
+  curve = curve_for(tally_of(pixels), gamma, 100)
   pixels.map(shade => curve[shade])
 }
 
@@ -31,7 +35,7 @@ test "a lighter shade never gets more ink, and white gets none" (
   gamma: Gamma,
   darkest: u8,
 ) {
-  curve = curve_for(strip([first] + rest), gamma, darkest)
+  curve = curve_for(tally_of([first] + rest), gamma, darkest)
   expect curve.reversed().is_sorted()
   expect curve[0] == darkest and curve[255] == 0
 }

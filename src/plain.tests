@@ -1,6 +1,6 @@
 // The plain version of each step, which the tests compare the fast one with. It shares no code
 // with that one, and has to stay so.
-import ./picture { Picture }
+import ./picture { Picture, white }
 
 // The old rows or columns that go into one new one, from `first` on. The weights add up to 1.
 type Blend { first: Size, weights: List<F32> }
@@ -39,11 +39,36 @@ fn fill_row(edit row: [u8], source: Picture, down: Blend, across: [Blend]) {
 pub fn resize(source: Picture, width: Size, height: Size) -> Picture {
   require width >= 1, height >= 1
 
-  var pixels = List.filled(width * height, picture.white)
+  var pixels = List.filled(width * height, white)
   across = List.filled_by(width, x => blend_for(x, source.width, width))
   pixels.parallel_chunks(width, (first, edit row) => {
     fill_row(edit row, source, blend_for(first / width, source.height, height), across)
   })
 
   Picture { width, height, pixels }
+}
+
+// Returns the shades to treat as black and as white. The darkest and the lightest hundredth of the
+// pixels don't count, so that a speck or a glint can't flatten the rest.
+fn extremes(source: Picture) -> (Int, Int) {
+  var counts = [0; 256]
+  for shade in source.pixels { counts[shade] += 1 }
+
+  outliers = source.pixels.size / 100
+  var low = 0, high = Int(white)
+  while counts[..low + 1].sum() <= outliers { low += 1 }
+  while counts[high..].sum() <= outliers { high -= 1 }
+  if high - low < 16 { (0, white) } else { (low, high) }
+}
+
+// Stretches the picture's shades from bare paper to `darkest`, the most ink that can be typed.
+pub fn curve_for(source: Picture, gamma: F64, darkest: u8) -> [u8; 256] {
+  (low, high) = extremes(source)
+  var curve: [u8; 256] = [0; 256]
+  for shade in 0..high {
+    lightness = (F64(max(shade, low) - low) / F64(high - low)).pow(1.0 / gamma)
+    curve[shade] = u8(((1.0 - lightness) * F64(darkest)).round().to_int_clamped(0, darkest))
+  }
+
+  curve
 }

@@ -1,11 +1,12 @@
 // Turns a picture into a grid of pairs, and draws what they'll look like.
 import parallel
-import ./contrast { Curve, Gamma }
+import ./contrast { Gamma }
 import ./palette { Pair, Palette }
-import ./patch { Patch }
+import ./patch
 import ./picture { Picture, white }
 import ./png
-import ./scaling
+import ./scaling { Scaler, strip_height }
+import ./strips
 import ./tiles
 
 // The only limit on the paper is the size of preview that a PNG can hold.
@@ -32,29 +33,35 @@ fn fit(width: Size, height: Size, paper: Grid) -> Grid {
   }
 }
 
-// The ink that one character's part of the page should get.
-fn cut_patch(page: Picture, curve: Curve, column: Size, line: Size) -> Patch {
-  var wanted = patch.blank
-  for y in 0..patch.height {
-    shades = page.row(line * patch.height + y)[column * patch.width..(column + 1) * patch.width]
-    for x in 0..patch.width { wanted[y * patch.width + x] = curve[shades[x]] }
-  }
-
-  wanted
-}
-
 pub fn compose(source: Picture, paper: Grid, gamma: Gamma, palette: Palette) -> Portrait {
   claim result.grid.columns <= paper.columns and result.grid.lines <= paper.lines
   claim every pair in result.pairs { palette.pairs.has(pair) }
 
   grid = fit(source.width, source.height, paper)
-  page = scaling.resize(source, grid.columns * patch.width, grid.lines * patch.height)
-  curve = contrast.curve_for(page, gamma, palette.black())
-  pairs = parallel.filled_by(grid.columns * grid.lines, at => {
-    palette.closest(tiles.of(cut_patch(page, curve, at % grid.columns, at / grid.columns)))
+  height = grid.lines * patch.height
+  scaler = Scaler(source.width, source.height, grid.columns * patch.width, height)
+  page = parallel.filled_by(scaler.strip_count(), number => {
+    (from, to) = scaler.old_pixels(number)
+    scaler.strip(number, concat([source.pixels[from..to], [u8(0); scaling.span]]))
   })
 
-  Portrait { grid, pairs }
+  var counts = [0; 256]
+  tallies = parallel.filled_by(page.size, number => {
+    strips.tally(page[number], min(height - number * strip_height, strip_height))
+  })
+
+  for part in tallies {
+    for shade in 0..256 { counts[shade] += part[shade] }
+  }
+
+  curve = contrast.curve_for(counts, gamma, palette.black())
+  lines = parallel.filled_by(grid.lines, line => {
+    var patches = List.filled(grid.columns, tiles.blank)
+    strips.cut_patches(page, line, curve, edit patches)
+    patches.map(wanted => palette.closest(wanted))
+  })
+
+  Portrait { grid, pairs: lines.flatten() }
 }
 
 pub fn Portrait.preview(self) -> Picture {

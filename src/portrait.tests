@@ -1,5 +1,7 @@
 import ./font { Key }
 import ./keyboard
+import ./patch { Patch }
+import ./plain
 import ./sample
 
 const page = Grid { columns: 80, lines: 62 }
@@ -71,7 +73,7 @@ fn exhaustive_choices(keys: [u8], targets: [Patch]) -> List<Pair> {
 // The picture has to be just the grid's size, so that it isn't scaled.
 fn expect_exhaustive_choices(source: Picture, grid: Grid, keys: [Key]) {
   palette = Palette(keys)
-  curve = contrast.curve_for(source, 1.8, palette.black())
+  curve = plain.curve_for(source, 1.8, palette.black())
   var targets = List.filled(grid.columns * grid.lines, patch.blank)
   for at, shade in source.pixels {
     (x, y) = (at % source.width, at / source.width)
@@ -82,14 +84,24 @@ fn expect_exhaustive_choices(source: Picture, grid: Grid, keys: [Key]) {
 }
 
 test "each patch gets an exhaustive search's pair" (keys: [Key; 7], shades: [u8; 24]) {
-  source = scaling.resize(Picture { width: 6, height: 4, pixels: shades }, 36, 40)
+  source = plain.resize(Picture { width: 6, height: 4, pixels: shades }, 36, 40)
   usable = keyboard.usable_keys(keys.map(key => "{Char(key)}").join(""), "")
   expect_exhaustive_choices(source, Grid { columns: 3, lines: 2 }, usable)
 }
 
+test "so it does when the picture is scaled, on lines that start anywhere in a strip" (
+  shades: [u8; 70],
+) {
+  (source, grid) = (Picture { width: 5, height: 14, pixels: shades }, Grid { columns: 3, lines: 5 })
+  keys = keyboard.usable_keys("M/._", "")
+  scaled = plain.resize(source, 36, 100)
+  expect_exhaustive_choices(scaled, grid, keys)
+  expect compose(source, grid, 1.8, Palette(keys)) == compose(scaled, grid, 1.8, Palette(keys))
+}
+
 test "the sample pet gets an exhaustive search's pairs, from all the usual keys" {
   set_time_limit(120s)
-  source = scaling.resize(sample.pet(), 120, 160)
+  source = plain.resize(sample.pet(), 120, 160)
   keys = keyboard.usable_keys(keyboard.usual_keys, "")
   expect_exhaustive_choices(source, Grid { columns: 10, lines: 8 }, keys)
 }

@@ -3,7 +3,6 @@
 // The work goes in strips of 16 new rows. The old rows are blended down, and the result is turned
 // so that each of its columns is a vector. Blending across then takes all 16 rows at once. Every
 // sum is added up in the same order as in a plain loop, so it has the same rounding.
-import ./picture { Picture }
 
 pub const strip_height = 16
 pub const block_width = 4
@@ -223,21 +222,4 @@ pub simd fn Scaler.strip(self, number: Size, pixels: [u8]) -> List<Block> {
   }
 
   blocks
-}
-
-pub fn resize(source: Picture, width: Size, height: Size) -> Picture {
-  require width >= 1, height >= 1
-
-  scaler = Scaler(source.width, source.height, width, height)
-  var pixels = List.filled(width * height, picture.white)
-  pixels.parallel_chunks(width * strip_height, (first, edit rows) => {
-    number = first / (width * strip_height)
-    (from, to) = scaler.old_pixels(number)
-    blocks = scaler.strip(number, concat([source.pixels[from..to], [u8(0); span]]))
-    for y in 0..rows.size / width {
-      for x, edit shade in rows.chunk(y, width) { shade = blocks[x / 4][y * 4 + x % 4] }
-    }
-  })
-
-  Picture { width, height, pixels }
 }

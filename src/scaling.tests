@@ -1,5 +1,22 @@
 import random
+import ./picture { Picture }
 import ./plain
+
+// Puts a whole picture together from its strips.
+fn resize(source: Picture, width: Size, height: Size) -> Picture {
+  scaler = Scaler(source.width, source.height, width, height)
+  strips = List.filled_by(scaler.strip_count(), number => {
+    (from, to) = scaler.old_pixels(number)
+    scaler.strip(number, concat([source.pixels[from..to], [u8(99); span]]))
+  })
+
+  pixels = List.filled_by(width * height, at => {
+    (x, y) = (at % width, at / width)
+    strips[y / 16][x / 4][y % 16 * 4 + x % 4]
+  })
+
+  Picture { width, height, pixels }
+}
 
 type Side = Int where 1 <= it <= 9
 
