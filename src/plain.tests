@@ -1,5 +1,6 @@
 // The plain version of each step, which the tests compare the fast one with. It shares no code
 // with that one, and has to stay so.
+import crc
 import ./picture { Picture, white }
 
 // The old rows or columns that go into one new one, from `first` on. The weights add up to 1.
@@ -71,4 +72,70 @@ pub fn curve_for(source: Picture, gamma: F64, darkest: u8) -> [u8; 256] {
   }
 
   curve
+}
+
+const signature: [u8; 8] = [0x89, 'P', 'N', 'G', '\r', '\n', 0x1a, '\n']
+const zlib_header: [u8; 2] = [0x78, 0x01]
+const max_block_size = 65_535
+const no_filter: u8 = 0
+
+fn add_chunk(edit file: List<u8>, kind: Str, body: [u8]) {
+  file.put_be32(u32(body.size))
+  file.extend(kind)
+  file.extend(body)
+  file.put_be32(crc.crc32(crc.crc32(0, kind), body))
+}
+
+fn header(picture: Picture) -> List<u8> {
+  var body = List<u8>()
+  body.put_be32(u32(picture.width))
+  body.put_be32(u32(picture.height))
+  body.extend([8, 0, 0, 0, 0])  // 8 bits of gray, with the standard methods and no interlacing
+  body
+}
+
+fn stored_block(bytes: [u8], is_last: Bool) -> List<u8> {
+  var block: List<u8> = [if is_last { 1 } else { 0 }]
+  block.put_le16(u16(bytes.size))
+  block.put_le16(~u16(bytes.size))
+  block.extend(bytes)
+  block
+}
+
+// The checksum that ends a zlib stream. The sums have room to be reduced just once in each block.
+pub fn adler32(bytes: [u8]) -> u32 {
+  var low = 1, high = 0
+  for block in bytes.chunks(max_block_size) {
+    for byte in block {
+      low += byte
+      high += low
+    }
+
+    (low, high) = (low % 65_521, high % 65_521)
+  }
+
+  u32(high * 65_536 + low)
+}
+
+pub fn png(picture: Picture) -> List<u8> {
+  var rows = List<u8>()
+  for y in 0..picture.height {
+    rows.push(no_filter)
+    rows.extend(picture.row(y))
+  }
+
+  var file = List<u8>()
+  file.extend(signature)
+  add_chunk(edit file, "IHDR", header(picture))
+
+  // A reader joins the IDAT chunks into one zlib stream.
+  add_chunk(edit file, "IDAT", zlib_header)
+  for start in 0..rows.size by max_block_size {
+    end = min(start + max_block_size, rows.size)
+    add_chunk(edit file, "IDAT", stored_block(rows[start..end], is_last: end == rows.size))
+  }
+
+  add_chunk(edit file, "IDAT", adler32(rows).be_bytes())
+  add_chunk(edit file, "IEND", [])
+  file
 }

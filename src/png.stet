@@ -1,5 +1,6 @@
 // Writes a picture as a PNG, which any viewer can show. It isn't compressed.
 import crc
+import ./adler
 import ./picture { Picture }
 
 // The format's limit on a width or a height.
@@ -33,21 +34,6 @@ fn stored_block(bytes: [u8], is_last: Bool) -> List<u8> {
   block
 }
 
-// The checksum that ends a zlib stream. The sums have room to be reduced just once in each block.
-fn adler32(bytes: [u8]) -> u32 {
-  var low = 1, high = 0
-  for block in bytes.chunks(max_block_size) {
-    for byte in block {
-      low += byte
-      high += low
-    }
-
-    (low, high) = (low % 65_521, high % 65_521)
-  }
-
-  u32(high * 65_536 + low)
-}
-
 pub fn encode(picture: Picture) -> List<u8> {
   require picture.width <= max_side, picture.height <= max_side
 
@@ -68,7 +54,7 @@ pub fn encode(picture: Picture) -> List<u8> {
     add_chunk(edit file, "IDAT", stored_block(rows[start..end], is_last: end == rows.size))
   }
 
-  add_chunk(edit file, "IDAT", adler32(rows).be_bytes())
+  add_chunk(edit file, "IDAT", adler.sums_of(rows).checksum().be_bytes())
   add_chunk(edit file, "IEND", [])
   file
 }

@@ -15,9 +15,6 @@ test "a small picture, byte for byte" {
   expect codec.hex(encode(picture)) == expected.join("")
 }
 
-expect adler32("Wikipedia") == 0x11e6_0398
-expect adler32(List.filled(200_000, u8(255))) == 0x14d06057
-
 test "rows that exactly fill a block end the stream there" {
   file = encode(Picture { width: 65_534, height: 1, pixels: List.filled(65_534, u8(7)) })
   expect file.contains(concat(["IDAT", [1, 0xff, 0xff, 0, 0]]))
