@@ -41,12 +41,12 @@ test "following the instructions reproduces the preview" (
   lines = min(pairs.size / columns + 1, 4)
   pairs.grow_to(columns * lines, Pair { first: space, second: space })
   typed = Portrait { grid: Grid { columns, lines }, pairs: pairs[..columns * lines] }
-  expect typist.follow(write(typed)).paper == typed.preview()
+  expect typist.follow(write(typed)).paper == typist.preview_of(typed)
 }
 
 test "every key can be told from the notation, alone or repeated" {
   var keys = ""
   for key in space..='~' { keys.add("{Char(key)}{Char(key)} {Char(key)} ") }
   typed = portrait_of(keys.size, keys, " ".repeat(keys.size))
-  expect typist.follow(write(typed)).paper == typed.preview()
+  expect typist.follow(write(typed)).paper == typist.preview_of(typed)
 }

@@ -7,6 +7,7 @@ import ./font { Key }
 import ./instructions
 import ./keyboard
 import ./palette { Palette }
+import ./patch
 import ./pgm
 import ./picture { Picture }
 import ./png
@@ -115,9 +116,11 @@ fn run(options: Options) {
     portrait.compose(source, paper, options.gamma, Palette(keys))
   }
 
-  io.save(preview, png.encode(typed.preview())) catch e {
-    fail Failure.write_failed("can't save the preview: {e}")
-  }
+  var encoder = png.Encoder(typed.grid.columns * patch.width, typed.grid.lines * patch.height)
+  var file = List<u8>()
+  encoder.add(typed.draw(), piece => file.extend(piece))
+  file.extend(encoder.finish())
+  io.save(preview, file) catch e { fail Failure.write_failed("can't save the preview: {e}") }
 
   io.with_stdout(add => add(instructions.write(typed))) catch e {
     fail Failure.write_failed("the instructions are incomplete: {e}")

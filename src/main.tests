@@ -1,6 +1,7 @@
 // These tests run the real main on a simulated machine.
 import shlex
 import server/scenarios { CommandResult, read_file, read_file_bytes, run_command, start_command }
+import ./plain
 import ./typist
 
 // Black on the left and white on the right, in the shape of four columns and one line.
@@ -52,7 +53,7 @@ test "a picture becomes instructions and a preview" with scenarios {
     expect outcome.exit_code == 0 and outcome.stderr == ""
     expect outcome.stdout.starts_with("A typewriter portrait, 4 columns wide and 1 line tall\n")
     expect outcome.stdout.ends_with("Line 1\n  pass 1  col   1:  2×M\n  pass 2  col   1:  2×M\n")
-    expect read_file_bytes("preview.png") == png.encode(typist.follow(outcome.stdout).paper)
+    expect read_file_bytes("preview.png") == plain.png(typist.follow(outcome.stdout).paper)
   })
 }
 
@@ -72,7 +73,7 @@ test "the owner's keys and paper are enough to type the preview" (
 
     expect outcome.stderr == "petportrait: there's no letter shape for é, so it won't be used\n"
     typed = typist.follow(outcome.stdout)
-    expect read_file_bytes("out.png") == png.encode(typed.paper)
+    expect read_file_bytes("out.png") == plain.png(typed.paper)
     expect typed.pressed.all(key => key == ' ' or (listed.has(key) and key != '.'))
     expect typed.paper.width <= 12 * columns and typed.paper.height <= 20 * lines
   })

@@ -1,7 +1,6 @@
-// Writes a picture as a PNG, which any viewer can show. It isn't compressed.
+// Writes a picture as a PNG, which any viewer can show, a few rows at a time. It isn't compressed.
 import crc
 import ./adler
-import ./picture { Picture }
 
 // The format's limit on a width or a height.
 pub const max_side = (1 << 31) - 1
@@ -9,7 +8,28 @@ pub const max_side = (1 << 31) - 1
 const signature: [u8; 8] = [0x89, 'P', 'N', 'G', '\r', '\n', 0x1a, '\n']
 const zlib_header: [u8; 2] = [0x78, 0x01]
 const max_block_size = 65_535
-const no_filter: u8 = 0
+
+// The file is written in pieces of just this size, since a disk takes whole pages a third faster.
+const piece_size = 256 * 1024
+
+// Some rows as the file stores them. Each starts with a 0, which says that it isn't filtered.
+pub type Rows { pub readonly bytes: List<u8>, sums: adler.Sums }
+
+// `draw` gets `count` rows of zeros, and leaves the first byte of each alone.
+pub fn Rows.drawn(width: Size, count: Size, draw: fn(edit [u8])) -> Rows {
+  var bytes = List.filled((width + 1) * count, u8(0))
+  draw(edit bytes)
+  sums = adler.sums_of(bytes)
+  Rows { bytes, sums }
+}
+
+pub type Encoder {
+  unwritten: List<u8>,
+  left_in_picture: Size,
+  left_in_block: Size = 0,
+  block_crc: u32 = 0,
+  sums: adler.Sums = adler.sums_of([]),
+}
 
 fn add_chunk(edit file: List<u8>, kind: Str, body: [u8]) {
   file.put_be32(u32(body.size))
@@ -18,43 +38,69 @@ fn add_chunk(edit file: List<u8>, kind: Str, body: [u8]) {
   file.put_be32(crc.crc32(crc.crc32(0, kind), body))
 }
 
-fn header(picture: Picture) -> List<u8> {
+fn header(width: Size, height: Size) -> List<u8> {
   var body = List<u8>()
-  body.put_be32(u32(picture.width))
-  body.put_be32(u32(picture.height))
+  body.put_be32(u32(width))
+  body.put_be32(u32(height))
   body.extend([8, 0, 0, 0, 0])  // 8 bits of gray, with the standard methods and no interlacing
   body
 }
 
-fn stored_block(bytes: [u8], is_last: Bool) -> List<u8> {
-  var block: List<u8> = [if is_last { 1 } else { 0 }]
-  block.put_le16(u16(bytes.size))
-  block.put_le16(~u16(bytes.size))
-  block.extend(bytes)
-  block
-}
-
-pub fn encode(picture: Picture) -> List<u8> {
-  require picture.width <= max_side, picture.height <= max_side
-
-  var rows = List<u8>()
-  for y in 0..picture.height {
-    rows.push(no_filter)
-    rows.extend(picture.row(y))
-  }
+pub fn Encoder.new(width: Size, height: Size) -> Encoder {
+  require width <= max_side, height <= max_side
 
   var file = List<u8>()
+  file.reserve(piece_size + 2 * max_block_size)
   file.extend(signature)
-  add_chunk(edit file, "IHDR", header(picture))
+  add_chunk(edit file, "IHDR", header(width, height))
 
   // A reader joins the IDAT chunks into one zlib stream.
   add_chunk(edit file, "IDAT", zlib_header)
-  for start in 0..rows.size by max_block_size {
-    end = min(start + max_block_size, rows.size)
-    add_chunk(edit file, "IDAT", stored_block(rows[start..end], is_last: end == rows.size))
-  }
+  Encoder { unwritten: file, left_in_picture: (width + 1) * height }
+}
 
-  add_chunk(edit file, "IDAT", adler.sums_of(rows).checksum().be_bytes())
-  add_chunk(edit file, "IEND", [])
-  file
+// Each stored block of the stream has a chunk of its own.
+fn Encoder.start_block(edit self) {
+  @left_in_block = min(@left_in_picture, max_block_size)
+  @unwritten.put_be32(u32(5 + @left_in_block))
+
+  start = @unwritten.size
+  @unwritten.extend("IDAT")
+  @unwritten.push(if @left_in_block == @left_in_picture { 1 } else { 0 })
+  @unwritten.put_le16(u16(@left_in_block))
+  @unwritten.put_le16(~u16(@left_in_block))
+  @block_crc = crc.crc32(0, @unwritten[start..])
+}
+
+// Adds the next rows, and passes each piece of the file that they complete to `write`.
+pub fn Encoder.add<E>(edit self, rows: Rows, write: fn([u8]) fails E) {
+  require rows.bytes.size <= @left_in_picture
+
+  @sums = @sums.then(rows.sums)
+  var rest = rows.bytes[..]
+  while not rest.is_empty() {
+    if @left_in_block == 0 { @start_block() }
+    part = rest.first_items(@left_in_block)
+    rest = rest[part.size..]
+
+    @unwritten.extend(part)
+    @block_crc = crc.crc32(@block_crc, part)
+    @left_in_block -= part.size
+    @left_in_picture -= part.size
+    if @left_in_block == 0 { @unwritten.put_be32(@block_crc) }
+
+    if @unwritten.size >= piece_size {
+      write(@unwritten[..piece_size])
+      @unwritten.remove_range(0, piece_size)
+    }
+  }
+}
+
+// Returns the rest of the file, once all the rows have been added.
+pub fn Encoder.finish(take self) -> List<u8> {
+  require @left_in_picture == 0
+
+  add_chunk(edit @unwritten, "IDAT", @sums.checksum().be_bytes())
+  add_chunk(edit @unwritten, "IEND", [])
+  take @unwritten
 }

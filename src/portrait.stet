@@ -64,16 +64,36 @@ pub fn compose(source: Picture, paper: Grid, gamma: Gamma, palette: Palette) -> 
   Portrait { grid, pairs: lines.flatten() }
 }
 
-pub fn Portrait.preview(self) -> Picture {
-  var pixels = List<u8>()
-  for line in 0..@grid.lines {
-    inks = @line(line).map(pair => pair.ink())
+// Pairs are drawn this many at a time, which stay in the cache.
+const batch = 32
+
+// Draws one line's pairs on rows that each start with a byte for the PNG.
+simd fn draw_line(pairs: [Pair], edit rows: [u8]) {
+  var shades = [patch.blank; batch]
+  for number, some_pairs in pairs.chunks(batch) {
+    for at, pair in some_pairs {
+      ink = pair.ink()
+      for k in 0..patch.area { shades[at][k] = white - ink[k] }
+    }
+
     for y in 0..patch.height {
-      for ink in inks {
-        for x in 0..patch.width { pixels.push(white - ink[y * patch.width + x]) }
+      start = y * (pairs.size * patch.width + 1) + 1 + number * batch * patch.width
+      edit row = rows[start..start + some_pairs.size * patch.width]
+      for at, shade in shades[..some_pairs.size] {
+        row[at * patch.width..(at + 1) * patch.width].copy_from(
+          shade[y * patch.width..(y + 1) * patch.width]
+        )
       }
     }
   }
+}
 
-  Picture { width: @grid.columns * patch.width, height: @grid.lines * patch.height, pixels }
+// The preview's rows.
+pub fn Portrait.draw(self) -> png.Rows {
+  width = @grid.columns * patch.width
+  png.Rows.drawn(width, @grid.lines * patch.height, (edit rows) => {
+    for line in 0..@grid.lines {
+      draw_line(@line(line), edit rows.chunk(line, (width + 1) * patch.height))
+    }
+  })
 }

@@ -3,6 +3,7 @@ import ./keyboard
 import ./patch { Patch }
 import ./plain
 import ./sample
+import ./typist
 
 const page = Grid { columns: 80, lines: 62 }
 
@@ -36,7 +37,7 @@ test "each patch comes from its own part of the picture" {
 
 test "the preview has each pair's ink in its place" {
   pairs = "aF/ 7_".bytes.map(key => Pair { first: key, second: '-' })
-  preview = Portrait { grid: Grid { columns: 3, lines: 2 }, pairs }.preview()
+  preview = typist.preview_of(Portrait { grid: Grid { columns: 3, lines: 2 }, pairs })
   expect (preview.width, preview.height) == (36, 40)
   for at, shade in preview.pixels {
     (x, y) = (at % 36, at / 36)

@@ -1,6 +1,7 @@
 // A typist for the tests, who has only the printed instructions and the letter shapes.
 import ./font
 import ./picture { Picture }
+import ./portrait { Portrait }
 
 pub data Typed { paper: Picture, pressed: Set<u8> }
 
@@ -57,4 +58,16 @@ pub fn follow(instructions: Str) -> Typed {
 
   expect line * 20 == height
   typed
+}
+
+// The preview, without the byte that a PNG has before each row.
+pub fn preview_of(portrait: Portrait) -> Picture {
+  (width, height) = (portrait.grid.columns * 12, portrait.grid.lines * 20)
+  var pixels = List<u8>()
+  for row in portrait.draw().bytes.chunks(width + 1) {
+    expect row[0] == 0
+    pixels.extend(row[1..])
+  }
+
+  Picture { width, height, pixels }
 }
