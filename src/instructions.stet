@@ -1,7 +1,7 @@
 // Writes out how to type a portrait.
 import ./font { space }
 import ./passes { Run }
-import ./portrait { Portrait }
+import ./portrait { Grid, Portrait }
 
 // Ten steps fit in 80 characters, and the typist can check the carriage's scale after each ten.
 const steps_per_row = 10
@@ -38,17 +38,22 @@ fn add_pass(edit text: Text, name: Str, runs: [Run]) {
   }
 }
 
-pub fn write(portrait: Portrait) -> Text {
-  (columns, lines) = (portrait.grid.columns, portrait.grid.lines)
-  var text = "A typewriter portrait, {columns.with_noun("column", "columns")} wide"
-  text.add(" and {lines.with_noun("line", "lines")} tall\n\n{how_to_type}\n")
+pub fn heading(grid: Grid) -> Text {
+  wide = grid.columns.with_noun("column", "columns")
+  tall = grid.lines.with_noun("line", "lines")
+  "A typewriter portrait, {wide} wide and {tall} tall\n\n{how_to_type}\n"
+}
 
-  for line in 0..lines {
-    both = passes.for_line(portrait.line(line))
+// How to type the part of a portrait that starts at `first_line`.
+pub fn write(band: Portrait, first_line: Size) -> Text {
+  var text = ""
+  for line in 0..band.grid.lines {
+    number = first_line + line + 1
+    both = passes.for_line(band.line(line))
     if both.first.is_empty() and both.second.is_empty() {
-      text.add("\nLine {line + 1}: leave blank\n")
+      text.add("\nLine {number}: leave blank\n")
     } else {
-      text.add("\nLine {line + 1}\n")
+      text.add("\nLine {number}\n")
       add_pass(edit text, "pass 1", both.first)
       add_pass(edit text, "pass 2", both.second)
     }

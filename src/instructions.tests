@@ -1,7 +1,8 @@
 import ./font { Key }
 import ./palette { Pair }
-import ./portrait { Grid }
 import ./typist
+
+fn write_all(typed: Portrait) -> Text { heading(typed.grid) + write(typed, 0) }
 
 fn portrait_of(columns: Int, firsts: Str, seconds: Str) -> Portrait {
   pairs = List.filled_by(firsts.size, at => Pair { first: firsts[at], second: seconds[at] })
@@ -11,7 +12,7 @@ fn portrait_of(columns: Int, firsts: Str, seconds: Str) -> Portrait {
 test "a small portrait, word for word" {
   firsts = "              " + "  333abcdefghi" + "1             "
   seconds = "              " + "   ::         " + "              "
-  expect write(portrait_of(14, firsts, seconds)) == """
+  expect write_all(portrait_of(14, firsts, seconds)) == """
     A typewriter portrait, 14 columns wide and 3 lines tall
 
     {how_to_type}
@@ -41,12 +42,12 @@ test "following the instructions reproduces the preview" (
   lines = min(pairs.size / columns + 1, 4)
   pairs.grow_to(columns * lines, Pair { first: space, second: space })
   typed = Portrait { grid: Grid { columns, lines }, pairs: pairs[..columns * lines] }
-  expect typist.follow(write(typed)).paper == typist.preview_of(typed)
+  expect typist.follow(write_all(typed)).paper == typist.preview_of(typed)
 }
 
 test "every key can be told from the notation, alone or repeated" {
   var keys = ""
   for key in space..='~' { keys.add("{Char(key)}{Char(key)} {Char(key)} ") }
   typed = portrait_of(keys.size, keys, " ".repeat(keys.size))
-  expect typist.follow(write(typed)).paper == typist.preview_of(typed)
+  expect typist.follow(write_all(typed)).paper == typist.preview_of(typed)
 }

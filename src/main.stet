@@ -1,5 +1,7 @@
 // petportrait PICTURE: prints how to type a pet's portrait, and saves a preview of it.
 import cli
+import cores
+import file_changes
 import io
 import system
 import ./contrast { Gamma }
@@ -11,7 +13,7 @@ import ./patch
 import ./pgm
 import ./picture { Picture }
 import ./png
-import ./portrait { Columns, Grid, Lines }
+import ./portrait { Columns, Grid, Lines, Page }
 import ./sample
 
 // Prints instructions for typing a pet's portrait, and saves a preview of it.
@@ -88,20 +90,61 @@ fn read_picture(path: Path, preview: Path) -> Picture {
   }
 }
 
-fn run(options: Options) {
-  // If there's a picture, the preview is only saved to a path that was found not to be its file.
-  claim before io.save(saved, _) {
-    options.picture is none or io.is_same_file(_, saved) returned false
+// What a few lines of the portrait add to the preview and to the instructions.
+type Band { rows: png.Rows, text: Text }
+
+fn make_band(page: Page, first_line: Size, palette: Palette) -> Band {
+  typed = page.band(first_line, palette)
+  Band { rows: typed.draw(), text: instructions.write(typed, first_line) }
+}
+
+// Where the preview goes. A device, such as /dev/null, can only be given all of it at once.
+type Target = file(file_changes.Writer) | device(List<u8>)
+
+fn Target.add(edit self, bytes: [u8]) {
+  match edit self {
+    :file(writer) => writer.add(bytes)
+    :device(contents) => contents.extend(bytes)
+  }
+}
+
+type Output { target: Target, encoder: png.Encoder, texts: List<Text> }
+
+// Works out the bands on all cores, and writes each to the preview while the later ones are made.
+// Returns the instructions too, in parts.
+fn fill(take target: Target, page: Page, palette: Palette) -> (Target, List<Text>) {
+  encoder = png.Encoder(page.grid.columns * patch.width, page.grid.lines * patch.height)
+  var output = cores.fold(
+    page.bands(),
+    :in_order,
+    Output { target, encoder, texts: [instructions.heading(page.grid)] },
+    first_line => make_band(page, first_line, palette),
+    (edit so_far, take band) => {
+      so_far.encoder.add(band.rows, piece => so_far.target.add(piece))
+      so_far.texts.push(take band.text)
+    },
+  )
+
+  output.target.add((take output.encoder).finish())
+  (take output.target, take output.texts)
+}
+
+// Saves the preview, and returns the instructions.
+fn save_portrait(page: Page, palette: Palette, preview: Path) -> List<Text> {
+  var texts = List<Text>()
+  file_changes.save_by_writer(preview, (edit writer) => {
+    (:file(filled), written) = fill(:file(writer.take()), page, palette) else panic("it's a file")
+    (writer, texts) = (filled, written)
+  }) catch io.Error { reason: :invalid, .. } {
+    (:device(contents), written) = fill(:device([]), page, palette) else panic("it's a device")
+    io.save(preview, contents)
+    texts = written
   }
 
-  // The instructions are only written for a portrait that the owner's machine can type.
-  claim before instructions.write(written) {
-    every pair in written.pairs {
-      can_press(options, pair.first) and can_press(options, pair.second)
-    }
-  }
+  texts
+}
 
-  keys = choose_keys(options)
+fn type_portrait(options: Options, palette: Palette) -> List<Text> {
   preview: Path = if options.preview is some(file) { file.path() } else { "preview.png" }
   source = if options.picture is some(file) {
     read_picture(file.path(), preview)
@@ -110,19 +153,37 @@ fn run(options: Options) {
   }
 
   paper = Grid { columns: options.columns, lines: options.lines }
-  typed = if keys == palette.usual_keys {
-    portrait.compose(source, paper, options.gamma, palette.usual)
-  } else {
-    portrait.compose(source, paper, options.gamma, Palette(keys))
+  page = Page(source, paper, options.gamma, palette.black())
+  save_portrait(page, palette, preview) catch e {
+    fail Failure.write_failed("can't save the preview: {e}")
+  }
+}
+
+fn run(options: Options) {
+  // If there's a picture, the preview is only saved to a path that was found not to be its file.
+  claim before io.save(saved, _) {
+    options.picture is none or io.is_same_file(_, saved) returned false
   }
 
-  var encoder = png.Encoder(typed.grid.columns * patch.width, typed.grid.lines * patch.height)
-  var file = List<u8>()
-  encoder.add(typed.draw(), piece => file.extend(piece))
-  file.extend(encoder.finish())
-  io.save(preview, file) catch e { fail Failure.write_failed("can't save the preview: {e}") }
+  claim before file_changes.save_by_writer(saved, _, _) {
+    options.picture is none or io.is_same_file(_, saved) returned false
+  }
 
-  io.with_stdout(add => add(instructions.write(typed))) catch e {
+  // The instructions are only written for a portrait that the owner's machine can type.
+  claim before instructions.write(written, _) {
+    every pair in written.pairs {
+      can_press(options, pair.first) and can_press(options, pair.second)
+    }
+  }
+
+  keys = choose_keys(options)
+  texts = if keys == palette.usual_keys {
+    type_portrait(options, palette.usual)
+  } else {
+    type_portrait(options, Palette(keys))
+  }
+
+  io.with_stdout(add => for text in texts { add(text) }) catch e {
     fail Failure.write_failed("the instructions are incomplete: {e}")
   }
 }

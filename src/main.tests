@@ -9,6 +9,8 @@ const halves = "P2 12 5 1\n" + "0 0 0 0 0 0 1 1 1 1 1 1\n".repeat(5)
 
 const shades = "P2 4 4 9  0 1 2 3  4 5 6 7  8 9 0 5  9 2 7 0"
 
+const tall = "P2 2 8 9  0 1  2 3  4 5  6 7  8 9  0 5  9 2  7 0"
+
 const pet = """
   P2 12 3 9
   0 0 1 2 3 4 5 6 7 8 9 9
@@ -21,6 +23,7 @@ fn with_tool(scene: fn()) {
     ("halves.pgm", halves.bytes),
     ("shades.pgm", shades.bytes),
     ("pet.pgm", pet.bytes),
+    ("tall.pgm", tall.bytes),
     ("cut.pgm", "P5 9 9 9 a".bytes),
   ]
   scenarios.run(main, autostart: false, files: files, scene)
@@ -53,6 +56,14 @@ test "a picture becomes instructions and a preview" with scenarios {
     expect outcome.exit_code == 0 and outcome.stderr == ""
     expect outcome.stdout.starts_with("A typewriter portrait, 4 columns wide and 1 line tall\n")
     expect outcome.stdout.ends_with("Line 1\n  pass 1  col   1:  2×M\n  pass 2  col   1:  2×M\n")
+    expect read_file_bytes("preview.png") == plain.png(typist.follow(outcome.stdout).paper)
+  })
+}
+
+test "bands that are made at the same time are written in order" with scenarios {
+  with_tool(() => {
+    outcome = run_command("tall.pgm --keys M/._ --columns 6")
+    expect outcome.stdout.starts_with("A typewriter portrait, 6 columns wide and 14 lines tall\n")
     expect read_file_bytes("preview.png") == plain.png(typist.follow(outcome.stdout).paper)
   })
 }

@@ -1,12 +1,12 @@
 // Turns a picture into a grid of pairs, and draws what they'll look like.
 import parallel
-import ./contrast { Gamma }
+import ./contrast { Curve, Gamma }
 import ./palette { Pair, Palette }
 import ./patch
 import ./picture { Picture, white }
 import ./png
 import ./scaling { Scaler, strip_height }
-import ./strips
+import ./strips { Strip }
 import ./tiles
 
 // The only limit on the paper is the size of preview that a PNG can hold.
@@ -15,7 +15,7 @@ pub type Lines = Int where 1 <= it <= png.max_side / patch.height
 
 pub data Grid { columns: Columns, lines: Lines }
 
-// The pairs go line by line.
+// A whole portrait, or some of its lines. The pairs go line by line.
 pub data Portrait { grid: Grid, pairs: List<Pair> } where pairs.size == grid.columns * grid.lines
 
 pub fn Portrait.line(self, line: Size) -> [Pair] {
@@ -33,35 +33,56 @@ fn fit(width: Size, height: Size, paper: Grid) -> Grid {
   }
 }
 
-pub fn compose(source: Picture, paper: Grid, gamma: Gamma, palette: Palette) -> Portrait {
+// The picture, scaled to the paper, and the ink that each of its shades should get.
+pub type Page { pub readonly grid: Grid, strips: List<Strip>, curve: Curve }
+
+pub fn Page.new(source: Picture, paper: Grid, gamma: Gamma, black: u8) -> Page {
   claim result.grid.columns <= paper.columns and result.grid.lines <= paper.lines
-  claim every pair in result.pairs { palette.pairs.has(pair) }
 
   grid = fit(source.width, source.height, paper)
   height = grid.lines * patch.height
   scaler = Scaler(source.width, source.height, grid.columns * patch.width, height)
-  page = parallel.filled_by(scaler.strip_count(), number => {
+  scaled = parallel.filled_by(scaler.strip_count(), number => {
     (from, to) = scaler.old_pixels(number)
     scaler.strip(number, concat([source.pixels[from..to], [u8(0); scaling.span]]))
   })
 
   var counts = [0; 256]
-  tallies = parallel.filled_by(page.size, number => {
-    strips.tally(page[number], min(height - number * strip_height, strip_height))
+  tallies = parallel.filled_by(scaled.size, number => {
+    strips.tally(scaled[number], min(height - number * strip_height, strip_height))
   })
 
   for part in tallies {
     for shade in 0..256 { counts[shade] += part[shade] }
   }
 
-  curve = contrast.curve_for(counts, gamma, palette.black())
-  lines = parallel.filled_by(grid.lines, line => {
-    var patches = List.filled(grid.columns, tiles.blank)
-    strips.cut_patches(page, line, curve, edit patches)
-    patches.map(wanted => palette.closest(wanted))
-  })
+  Page { grid, strips: scaled, curve: contrast.curve_for(counts, gamma, black) }
+}
 
-  Portrait { grid, pairs: lines.flatten() }
+// The page is worked out in bands of four lines, which are just five strips.
+const band_lines = 4
+const band_strips = band_lines * patch.height / strip_height
+
+// The first line of each band.
+pub fn Page.bands(self) -> List<Size> {
+  List.filled_by(@grid.lines.ceil_div(band_lines), number => number * band_lines)
+}
+
+// The part of the portrait that's in the band that starts at `first_line`.
+pub fn Page.band(self, first_line: Size, palette: Palette) -> Portrait {
+  claim result.grid.columns == @grid.columns and first_line + result.grid.lines <= @grid.lines
+  claim every pair in result.pairs { palette.pairs.has(pair) }
+
+  grid = Grid { columns: @grid.columns, lines: min(@grid.lines - first_line, band_lines) }
+  scaled = @strips[first_line / band_lines * band_strips..].first_items(band_strips)
+
+  var pairs = List<Pair>(), patches = List.filled(grid.columns, tiles.blank)
+  for line in 0..grid.lines {
+    strips.cut_patches(scaled, line, @curve, edit patches)
+    for wanted in patches { pairs.push(palette.closest(wanted)) }
+  }
+
+  Portrait { grid, pairs }
 }
 
 // Pairs are drawn this many at a time, which stay in the cache.

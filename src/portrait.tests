@@ -5,6 +5,12 @@ import ./plain
 import ./sample
 import ./typist
 
+fn compose(source: Picture, paper: Grid, gamma: Gamma, palette: Palette) -> Portrait {
+  scaled = Page(source, paper, gamma, palette.black())
+  pairs = scaled.bands().flat_map(first_line => scaled.band(first_line, palette).pairs)
+  Portrait { grid: scaled.grid, pairs }
+}
+
 const page = Grid { columns: 80, lines: 62 }
 
 expect fit(960, 1240, page) == page
