@@ -35,6 +35,10 @@ Options is cli.Cli {
   without as "--without KEYS"
 }
 
+fn Options.preview_path(self) -> Path {
+  if @preview is some(file) { file.path() } else { "preview.png" }
+}
+
 // Each holds the message for the user.
 type Failure = bad_input(Text) | write_failed(Text)
 
@@ -78,15 +82,55 @@ fn choose_keys(options: Options) -> List<Key> {
   keys
 }
 
-fn read_picture(path: Path, preview: Path) -> Picture {
-  bytes = io.read(path) catch e { fail Failure.bad_input("{e}") }
-  is_same = io.is_same_file(path, preview) catch e { fail Failure.write_failed("{e}") }
+fn refuse_to_overwrite(picture: Path, preview: Path) {
+  is_same = io.is_same_file(picture, preview) catch e { fail Failure.write_failed("{e}") }
   if is_same {
     fail Failure.bad_input("the preview would overwrite the picture")
   }
+}
 
+fn read_picture(path: Path, preview: Path) -> Picture {
+  bytes = io.read(path) catch e { fail Failure.bad_input("{e}") }
+  refuse_to_overwrite(path, preview)
   pgm.decode(bytes) catch problem {
     fail Failure.bad_input("can't read the picture: {problem.message}")
+  }
+}
+
+// A picture that's read a few rows at a time, as they're needed.
+type RawFile { file: io.File, stat: io.Stat, raw: pgm.Raw }
+
+// The picture can't be read in parts after all. Reading it whole will either work or say why not.
+type ReadWhole {}
+
+// A header that's longer than this has a long comment, and its picture is read whole.
+const header_room = 4096
+
+fn RawFile.open(path: Path) -> RawFile {
+  {
+    // A pipe can only be opened once, so look first.
+    if io.stat(path)?.kind is not some(:file) { fail ReadWhole {} }
+
+    file = io.open(path)
+    stat = file.stat()
+    first_bytes = file.read_exact(0, min(stat.size, header_room)) else fail ReadWhole {}
+    raw = pgm.as_raw(first_bytes, stat.size) else fail ReadWhole {}
+    RawFile { file, stat, raw }
+  } catch _ {
+    fail ReadWhole {}
+  }
+}
+
+// Like `Picture.part`. It fails if the file has changed, so that no portrait mixes two pictures.
+fn RawFile.part(self, from: Size, to: Size) -> List<u8> {
+  {
+    size = min(to, @raw.width * @raw.height) - from
+    var pixels = @file.read_exact(@raw.start + from, size) else fail ReadWhole {}
+    if @file.stat() != @stat { fail ReadWhole {} }
+    pixels.grow_to(to - from, 0)
+    pixels
+  } catch _ {
+    fail ReadWhole {}
   }
 }
 
@@ -144,18 +188,41 @@ fn save_portrait(page: Page, palette: Palette, preview: Path) -> List<Text> {
   texts
 }
 
-fn type_portrait(options: Options, palette: Palette) -> List<Text> {
-  preview: Path = if options.preview is some(file) { file.path() } else { "preview.png" }
-  source = if options.picture is some(file) {
-    read_picture(file.path(), preview)
-  } else {
-    sample.pet()
-  }
-
+fn type_picture<E: Copy>(
+  options: Options,
+  palette: Palette,
+  width: Size,
+  height: Size,
+  read_part: concurrent fn(Size, Size) -> List<u8> fails E,
+) -> List<Text> {
   paper = Grid { columns: options.columns, lines: options.lines }
-  page = Page(source, paper, options.gamma, palette.black())
-  save_portrait(page, palette, preview) catch e {
+  page = Page(width, height, paper, options.gamma, palette.black(), read_part)
+  save_portrait(page, palette, options.preview_path()) catch e {
     fail Failure.write_failed("can't save the preview: {e}")
+  }
+}
+
+fn type_in_memory(options: Options, palette: Palette, source: Picture) -> List<Text> {
+  type_picture(options, palette, source.width, source.height, (from, to) => source.part(from, to))
+}
+
+fn type_from_file(options: Options, palette: Palette, path: Path) -> List<Text> {
+  source = RawFile.open(path)
+  refuse_to_overwrite(path, options.preview_path())
+  type_picture(
+    options,
+    palette,
+    source.raw.width,
+    source.raw.height,
+    (from, to) => source.part(from, to),
+  )
+}
+
+// Saves the preview, and returns the instructions.
+fn type_portrait(options: Options, palette: Palette) -> List<Text> {
+  file = options.picture else return type_in_memory(options, palette, sample.pet())
+  type_from_file(options, palette, file.path()) catch ReadWhole(_) {
+    type_in_memory(options, palette, read_picture(file.path(), options.preview_path()))
   }
 }
 

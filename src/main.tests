@@ -1,5 +1,6 @@
 // These tests run the real main on a simulated machine.
 import shlex
+import system { FakeDisk }
 import server/scenarios { CommandResult, read_file, read_file_bytes, run_command, start_command }
 import ./plain
 import ./typist
@@ -10,6 +11,8 @@ const halves = "P2 12 5 1\n" + "0 0 0 0 0 0 1 1 1 1 1 1\n".repeat(5)
 const shades = "P2 4 4 9  0 1 2 3  4 5 6 7  8 9 0 5  9 2 7 0"
 
 const tall = "P2 2 8 9  0 1  2 3  4 5  6 7  8 9  0 5  9 2  7 0"
+
+const raw = "P5 2 8 255\n!~Aa0z+MMz.q!!~~"
 
 const pet = """
   P2 12 3 9
@@ -24,6 +27,7 @@ fn with_tool(scene: fn()) {
     ("shades.pgm", shades.bytes),
     ("pet.pgm", pet.bytes),
     ("tall.pgm", tall.bytes),
+    ("raw.pgm", raw.bytes),
     ("cut.pgm", "P5 9 9 9 a".bytes),
   ]
   scenarios.run(main, autostart: false, files: files, scene)
@@ -65,6 +69,38 @@ test "bands that are made at the same time are written in order" with scenarios 
     outcome = run_command("tall.pgm --keys M/._ --columns 6")
     expect outcome.stdout.starts_with("A typewriter portrait, 6 columns wide and 14 lines tall\n")
     expect read_file_bytes("preview.png") == plain.png(typist.follow(outcome.stdout).paper)
+  })
+}
+
+test "a picture that's read in parts gives what it does when it's read whole" with scenarios {
+  with_tool(() => {
+    expect pgm.as_raw(raw, raw.size) is not none
+    in_parts = run_command("raw.pgm --keys M/._ --columns 6")
+    expect in_parts.exit_code == 0
+
+    long_header = "P5 #{"-".repeat(header_room)}\n{raw[2..]}"
+    scenarios.write_file("whole.pgm", each("{raw}\n", long_header))
+    expect run_command("whole.pgm --keys M/._ --columns 6 -p whole.png") == in_parts
+    expect read_file_bytes("whole.png") == read_file_bytes("preview.png")
+  })
+}
+
+test "no part is read of a picture that has changed"
+    with Fs, Disk, FileInfo, FileControl = FakeDisk.new() {
+  io.save("raw.pgm", raw)
+  source = RawFile.open("raw.pgm")
+  expect source.part(14, 18) == ['~', '~', 0, 0]
+
+  edited = io.open_to_write("raw.pgm")
+  edited.resize(each(raw.size - 1, raw.size + 1))
+  expect source.part(0, 2) fails ReadWhole {}
+}
+
+test "whatever fails, the preview is the old one or the whole new one" with scenarios {
+  set_time_limit(120s)
+  with_tool(() => {
+    scenarios.write_file("preview.png", "the old preview")
+    scenarios.check_all_or_nothing("raw.pgm --keys M --columns 2")
   })
 }
 
@@ -313,6 +349,10 @@ test "the picture is never overwritten" with scenarios {
     expect run_command("halves.pgm --preview ./halves.pgm")
       == refusal("the preview would overwrite the picture")
     expect read_file("halves.pgm") == halves
+
+    expect run_command("raw.pgm --preview ./raw.pgm")
+      == refusal("the preview would overwrite the picture")
+    expect read_file("raw.pgm") == raw
   })
 }
 

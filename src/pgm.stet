@@ -54,13 +54,16 @@ fn Reader.plain_pixels(edit self, count: Size, file_white: White) -> List<u8> {
   pixels
 }
 
-fn Reader.binary_pixels(edit self, count: Size, file_white: White) -> List<u8> {
-  // Just one space ends the header, since the first pixel may look like another.
+// Just one space ends a binary header, since the first pixel may look like another.
+fn Reader.end_binary_header(edit self) {
   @skip_comment()
   separator = @bytes.get(@at) else fail Problem.cut_short
   if not spaces.has(separator) { fail Problem.bad_number }
   @at += 1
+}
 
+fn Reader.binary_pixels(edit self, count: Size, file_white: White) -> List<u8> {
+  @end_binary_header()
   pixel_size = if file_white < 256 { 1 } else { 2 }
   raster = @bytes.slice(@at, @at + count * pixel_size) else fail Problem.cut_short
   @at += raster.size
@@ -74,24 +77,47 @@ fn Reader.binary_pixels(edit self, count: Size, file_white: White) -> List<u8> {
   pixels
 }
 
-pub fn decode(bytes: [u8]) -> Picture {
-  ['P', form, ..] = bytes else fail Problem.not_pgm
+type Header { is_binary: Bool, width: Int, height: Int, file_white: White }
+  where width >= 1 and height >= 1
+
+fn Reader.header(edit self) -> Header {
+  ['P', form, ..] = @bytes else fail Problem.not_pgm
   if form is not '2' | '5' { fail Problem.not_pgm }
 
-  var reader = Reader { bytes, at: 2 }
-  width = reader.number()
-  height = reader.number()
-  file_white = White.of(reader.number()) else fail Problem.bad_white
+  @at = 2
+  width = @number()
+  height = @number()
+  file_white = White.of(@number()) else fail Problem.bad_white
   if width < 1 or height < 1 { fail Problem.no_pixels }
+  Header { is_binary: form == '5', width, height, file_white }
+}
+
+// A file whose bytes from `start` to its end are just a picture's pixels, with nothing to convert.
+pub data Raw { width: Size, height: Size, start: Size }
+
+// Tells from a file's first bytes and its size whether it's raw, as nearly every photo is. If it
+// isn't, or if those bytes don't have the whole header, it's left to `decode`.
+pub fn as_raw(first_bytes: [u8], file_size: Size) -> Raw? {
+  var reader = Reader { bytes: first_bytes, at: 0 }
+  Header { is_binary, width, height, file_white } = reader.header() catch _ { return none }
+  if not is_binary or file_white != white { return none }
+  reader.end_binary_header() catch _ { return none }
+  if width.checked_mul(height) != file_size - reader.at { return none }
+  Raw { width, height, start: reader.at }
+}
+
+pub fn decode(bytes: [u8]) -> Picture {
+  var reader = Reader { bytes, at: 0 }
+  Header { is_binary, width, height, file_white } = reader.header()
 
   // A pixel takes at least a byte, so a header can't make us allocate more than the file's size.
   if width > reader.remaining() / height { fail Problem.cut_short }
   count = width * height
 
-  pixels = if form == '2' {
-    reader.plain_pixels(count, file_white)
-  } else {
+  pixels = if is_binary {
     reader.binary_pixels(count, file_white)
+  } else {
+    reader.plain_pixels(count, file_white)
   }
 
   reader.skip_blanks()

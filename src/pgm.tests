@@ -52,3 +52,24 @@ test "no damage makes the reader panic" (position: u8, new_byte: u8, is_plain: B
   bytes[position % bytes.size] = new_byte
   _ = decode(bytes) catch _ { return }
 }
+
+test "a file is only raw once its whole header has been seen" {
+  whole = "P5 # pet\n3 2 255\nabcdef"
+  seen = each(0..=whole.size)
+  expect as_raw(whole[..seen], whole.size)
+    == if seen < 17 { none } else { Raw { width: 3, height: 2, start: 17 } }
+}
+
+test "a file that has to be converted or refused isn't raw" {
+  file = each("P2 1 1 255 7", "P5 1 1 254 a", "P5 1 1 256 ab", "P5 2 1 255 a", "P5 1 1 255 ab")
+  expect as_raw(file, file.size) is none
+}
+
+expect as_raw("P5 4294967296 4294967296 255 ", 29) is none
+
+test "whatever is raw has the pixels that decoding gives" (position: u8, new_byte: u8) {
+  var bytes = binary("P5 #\n3 2 255\n", " #\n123")
+  bytes[position % bytes.size] = new_byte
+  Raw { width, height, start } = as_raw(bytes, bytes.size) else return
+  expect decode(bytes) == Picture { width, height, pixels: bytes[start..] }
+}

@@ -1,9 +1,9 @@
 // Turns a picture into a grid of pairs, and draws what they'll look like.
-import parallel
+import cores
 import ./contrast { Curve, Gamma }
 import ./palette { Pair, Palette }
 import ./patch
-import ./picture { Picture, white }
+import ./picture { white }
 import ./png
 import ./scaling { Scaler, strip_height }
 import ./strips { Strip }
@@ -36,23 +36,33 @@ fn fit(width: Size, height: Size, paper: Grid) -> Grid {
 // The picture, scaled to the paper, and the ink that each of its shades should get.
 pub type Page { pub readonly grid: Grid, strips: List<Strip>, curve: Curve }
 
-pub fn Page.new(source: Picture, paper: Grid, gamma: Gamma, black: u8) -> Page {
-  claim result.grid.columns <= paper.columns and result.grid.lines <= paper.lines
+// `read_part` is called on all cores, and does what `Picture.part` does, so the picture needn't be
+// in memory.
+pub fn Page.new<E: Copy>(
+  width: Size,
+  height: Size,
+  paper: Grid,
+  gamma: Gamma,
+  black: u8,
+  read_part: concurrent fn(Size, Size) -> List<u8> fails E,
+) -> Page {
+  claim if succeeds {
+    result.grid.columns <= paper.columns and result.grid.lines <= paper.lines
+  }
 
-  grid = fit(source.width, source.height, paper)
-  height = grid.lines * patch.height
-  scaler = Scaler(source.width, source.height, grid.columns * patch.width, height)
-  scaled = parallel.filled_by(scaler.strip_count(), number => {
+  grid = fit(width, height, paper)
+  rows = grid.lines * patch.height
+  scaler = Scaler(width, height, grid.columns * patch.width, rows)
+  parts = cores.map(List.filled_by(scaler.strip_count(), number => number), number => {
     (from, to) = scaler.old_pixels(number)
-    scaler.strip(number, concat([source.pixels[from..to], [u8(0); scaling.span]]))
+    strip = scaler.strip(number, read_part(from, to))
+    counts = strips.tally(strip, min(rows - number * strip_height, strip_height))
+    (strip, counts)
   })
 
-  var counts = [0; 256]
-  tallies = parallel.filled_by(scaled.size, number => {
-    strips.tally(scaled[number], min(height - number * strip_height, strip_height))
-  })
-
-  for part in tallies {
+  var scaled = List<Strip>(), counts = [0; 256]
+  for (strip, part) in take parts {
+    scaled.push(strip)
     for shade in 0..256 { counts[shade] += part[shade] }
   }
 

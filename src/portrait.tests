@@ -1,12 +1,20 @@
 import ./font { Key }
 import ./keyboard
 import ./patch { Patch }
+import ./picture { Picture }
 import ./plain
 import ./sample
 import ./typist
 
 fn compose(source: Picture, paper: Grid, gamma: Gamma, palette: Palette) -> Portrait {
-  scaled = Page(source, paper, gamma, palette.black())
+  scaled = Page(
+    source.width,
+    source.height,
+    paper,
+    gamma,
+    palette.black(),
+    (from, to) => source.part(from, to),
+  )
   pairs = scaled.bands().flat_map(first_line => scaled.band(first_line, palette).pairs)
   Portrait { grid: scaled.grid, pairs }
 }

@@ -10,8 +10,8 @@ pub const block_width = 4
 // Four columns of a strip, row by row.
 pub type Block = [u8; block_width * strip_height]
 
-// The old rows are read this many pixels at a time, so they need this many spare bytes after them.
-pub const span = 128
+// The old rows are blended this many pixels at a time.
+const span = 128
 
 type Vector = [F32; 16]
 type Square = [Vector; 16]
@@ -93,10 +93,11 @@ pub fn Scaler.new(old_width: Size, old_height: Size, width: Size, height: Size) 
 
 pub fn Scaler.strip_count(self) -> Size { @down.new_size.ceil_div(strip_height) }
 
-// Where the old rows that go into a strip start and end, among the picture's pixels.
+// Where the old rows that go into a strip start and end, among the picture's pixels. The end has
+// some to spare, which may be past the picture's, and can hold anything.
 pub fn Scaler.old_pixels(self, strip: Size) -> (Size, Size) {
   last = min((strip + 1) * strip_height, @down.new_size) - 1
-  (@down.first(strip * strip_height) * @old_width, @down.end(last) * @old_width)
+  (@down.first(strip * strip_height) * @old_width, @down.end(last) * @old_width + span)
 }
 
 // Interleaves the first or the second halves of two vectors.
@@ -194,7 +195,7 @@ fn Scaler.taps_down(self, strip: Size) -> List<List<Tap>> {
   })
 }
 
-// Makes one strip of the new picture. `pixels` has its `old_pixels`, and then `span` spare bytes.
+// Makes one strip of the new picture. `pixels` has its `old_pixels`.
 pub simd fn Scaler.strip(self, number: Size, pixels: [u8]) -> List<Block> {
   (rows, taps) = (@taps_down(number), @across.taps)
   var blocks = List<Block>(), squares = [[[F32(0); 16]; 16]; squares_per_span]

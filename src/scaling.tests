@@ -7,7 +7,7 @@ fn resize(source: Picture, width: Size, height: Size) -> Picture {
   scaler = Scaler(source.width, source.height, width, height)
   strips = List.filled_by(scaler.strip_count(), number => {
     (from, to) = scaler.old_pixels(number)
-    scaler.strip(number, concat([source.pixels[from..to], [u8(99); span]]))
+    scaler.strip(number, source.part(from, to))
   })
 
   pixels = List.filled_by(width * height, at => {
