@@ -1,3 +1,6 @@
+import ./picture { Picture }
+import ./plain
+
 fn tally_of(pixels: [u8]) -> Tally {
   var counts = [0; 256]
   for shade in pixels { counts[shade] += 1 }
@@ -38,4 +41,22 @@ test "a lighter shade never gets more ink, and white gets none" (
   curve = curve_for(tally_of([first] + rest), gamma, darkest)
   expect curve.reversed().is_sorted()
   expect curve[0] == darkest and curve[255] == 0
+}
+
+test "lumping the middle shades together is only allowed where it leaves the curve as it is" (
+  runs: [(u8, u8); 6],
+  middle: Middle,
+) {
+  pixels = runs.flat_map(((shade, count)) => List.filled(Int(count) + 1, shade))
+  lumped =
+    pixels.map(shade => if middle.dark < shade < middle.light { middle.dark + 1 } else { shade })
+  counts = tally_of(if middle.can_be_lumped(tally_of(lumped)) { lumped } else { pixels })
+  picture = Picture { width: pixels.size, height: 1, pixels }
+  expect curve_for(counts, 1.8, 100) == plain.curve_for(picture, 1.8, 100)
+}
+
+test "a guess from a fair sample is good enough" {
+  counts = [7; 256]
+  expect Middle.guess(counts) == Middle { dark: 6, light: 249 }
+  expect Middle.guess(counts).can_be_lumped(counts)
 }

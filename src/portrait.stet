@@ -1,6 +1,6 @@
 // Turns a picture into a grid of pairs, and draws what they'll look like.
 import cores
-import ./contrast { Curve, Gamma }
+import ./contrast { Curve, Gamma, Middle, Tally }
 import ./palette { Pair, Palette }
 import ./patch
 import ./picture { white }
@@ -51,22 +51,18 @@ pub fn Page.new<E: Copy>(
   }
 
   grid = fit(width, height, paper)
-  rows = grid.lines * patch.height
-  scaler = Scaler(width, height, grid.columns * patch.width, rows)
-  parts = cores.map(List.filled_by(scaler.strip_count(), number => number), number => {
+  scaler = Scaler(width, height, grid.columns * patch.width, grid.lines * patch.height)
+  scaled = cores.map(List.filled_by(scaler.strip_count(), number => number), number => {
     (from, to) = scaler.old_pixels(number)
-    strip = scaler.strip(number, read_part(from, to))
-    counts = strips.tally(strip, min(rows - number * strip_height, strip_height))
-    (strip, counts)
+    scaler.strip(number, read_part(from, to))
   })
 
-  var scaled = List<Strip>(), counts = [0; 256]
-  for (strip, part) in take parts {
-    scaled.push(strip)
-    for shade in 0..256 { counts[shade] += part[shade] }
-  }
-
-  Page { grid, strips: scaled, curve: contrast.curve_for(counts, gamma, black) }
+  var page = Page { grid, strips: scaled, curve: [0; 256] }
+  middle = Middle.guess(strips.sample(page.strips))
+  var counts = page.tally(middle)
+  if not middle.can_be_lumped(counts) { counts = page.tally(contrast.no_middle) }
+  page.curve = contrast.curve_for(counts, gamma, black)
+  page
 }
 
 // The page is worked out in bands of four lines, which are just five strips.
@@ -78,13 +74,36 @@ pub fn Page.bands(self) -> List<Size> {
   List.filled_by(@grid.lines.ceil_div(band_lines), number => number * band_lines)
 }
 
+fn Page.band_strips(self, first_line: Size) -> [Strip] {
+  @strips[first_line / band_lines * band_strips..].first_items(band_strips)
+}
+
+fn Page.tally(self, middle: Middle) -> Tally {
+  parts = cores.map(@bands(), first_line => {
+    var counts = [0; 256]
+    for at, strip in @band_strips(first_line) {
+      rows_left = (@grid.lines - first_line) * patch.height - at * strip_height
+      strips.add_shades(edit counts, strip, min(rows_left, strip_height), middle)
+    }
+
+    counts
+  })
+
+  var counts = [0; 256]
+  for part in parts {
+    for shade in 0..256 { counts[shade] += part[shade] }
+  }
+
+  counts
+}
+
 // The part of the portrait that's in the band that starts at `first_line`.
 pub fn Page.band(self, first_line: Size, palette: Palette) -> Portrait {
   claim result.grid.columns == @grid.columns and first_line + result.grid.lines <= @grid.lines
   claim every pair in result.pairs { palette.pairs.has(pair) }
 
   grid = Grid { columns: @grid.columns, lines: min(@grid.lines - first_line, band_lines) }
-  scaled = @strips[first_line / band_lines * band_strips..].first_items(band_strips)
+  scaled = @band_strips(first_line)
 
   var pairs = List<Pair>(), patches = List.filled(grid.columns, tiles.blank)
   for line in 0..grid.lines {

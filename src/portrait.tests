@@ -114,6 +114,13 @@ test "so it does when the picture is scaled, on lines that start anywhere in a s
   expect compose(source, grid, 1.8, Palette(keys)) == compose(scaled, grid, 1.8, Palette(keys))
 }
 
+test "a sample that misleads doesn't change the portrait" {
+  // The black pixel is a sixteenth of the sample, but isn't a hundredth of the picture.
+  pixels = List.filled_by(24 * 60, at => if at == 0 { 0 } else { u8(100 + at % 97) })
+  source = Picture { width: 24, height: 60, pixels }
+  expect_exhaustive_choices(source, Grid { columns: 2, lines: 3 }, keyboard.usable_keys("M/._", ""))
+}
+
 test "the sample pet gets an exhaustive search's pairs, from all the usual keys" {
   set_time_limit(120s)
   source = plain.resize(sample.pet(), 120, 160)

@@ -1,5 +1,6 @@
 // Works on the scaled picture as it comes, in strips, so that it's never put together in rows.
-import ./contrast { Curve, Tally }
+import masks
+import ./contrast { Curve, Middle, Tally }
 import ./patch
 import ./scaling { Block, strip_height }
 import ./tiles { Tiled }
@@ -7,24 +8,47 @@ import ./tiles { Tiled }
 // Sixteen rows of the scaled picture.
 pub type Strip = List<Block>
 
-// Counts the shades in the first `rows` rows of a strip.
-pub simd fn tally(strip: [Block], rows: Size) -> Tally {
-  require rows <= strip_height
-
-  // Neighbors are often alike, so they're counted apart, and needn't wait for each other.
-  var counts = [[0; 256]; 4]
-  for block in strip {
-    for row in 0..rows {
-      for x in 0..4 { counts[x][block[4 * row + x]] += 1 }
+// Counts a few pixels from all over some strips. They're from the top tiles, which every strip has.
+pub fn sample(strips: [Strip]) -> Tally {
+  var counts = [0; 256]
+  for number, strip in strips {
+    for at in number % min(strip.size, 8)..strip.size by 8 {
+      for k in 0..tiles.side { counts[strip[at][k * (tiles.side + 1)]] += 1 }
     }
   }
 
-  var sums = [0; 256]
-  for shade in 0..256 {
-    sums[shade] = counts[0][shade] + counts[1][shade] + counts[2][shade] + counts[3][shade]
+  counts
+}
+
+// Counts the shades in the first `rows` rows of a strip, with the middle ones lumped together.
+pub simd fn add_shades(edit counts: Tally, strip: [Block], rows: Size, middle: Middle) {
+  require 0 < rows <= strip_height
+
+  (dark, light) = (middle.dark, middle.light)
+  on_page = ~u64(0) >> u64((strip_height - rows) * scaling.block_width)
+  var at_dark = 0, at_light = 0, lumped = strip.size * rows * scaling.block_width
+  for block in strip {
+    darker = masks.bitmask_x64(k => block[k] <= dark) & on_page
+    lighter = masks.bitmask_x64(k => block[k] >= light) & on_page
+    if darker | lighter == 0 { continue }
+
+    // A plain background has a great many pixels of just one of these two shades.
+    is_dark = masks.bitmask_x64(k => block[k] == dark) & on_page
+    is_light = masks.bitmask_x64(k => block[k] == light) & on_page & ~is_dark
+    at_dark += is_dark.count_ones()
+    at_light += is_light.count_ones()
+    lumped -= (darker | lighter).count_ones()
+
+    var others = (darker | lighter) & ~(is_dark | is_light)
+    while others != 0 {
+      counts[block[masks.first_set_bit(others)]] += 1
+      others = masks.clear_first_set_bit(others)
+    }
   }
 
-  sums
+  counts[dark] += at_dark
+  counts[light] += at_light
+  if lumped > 0 { counts[dark + 1] += lumped }
 }
 
 // The shades of each patch in a line. A strip's blocks are stacks of four tiles.

@@ -10,11 +10,16 @@ test "every shade gets its own ink, and the spare tile stays blank" (curve: Curv
   expect patches[0] == tiles.of(inks)
 }
 
-test "rows below the picture's last aren't counted" (strip: [Block; 2]) {
-  rows = each(4, 16)
-  shades = concat([strip[0][..4 * rows], strip[1][..4 * rows]])
-  counts = tally(strip, rows)
-  for shade in 0..256 {
-    expect counts[shade] == shades.count(other => other == shade)
+test "each shade is counted as itself or lumped, and rows below the picture's last aren't" (
+  strip: [Block; 2],
+  drawn: Middle,
+) {
+  (rows, middle) = (each(4, 16), each(drawn, contrast.no_middle))
+  var expected = [0; 256], counts = [0; 256]
+  for shade in concat([strip[0][..4 * rows], strip[1][..4 * rows]]) {
+    expected[if middle.dark < shade < middle.light { middle.dark + 1 } else { shade }] += 1
   }
+
+  add_shades(edit counts, strip, rows, middle)
+  expect counts == expected
 }
