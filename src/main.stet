@@ -137,11 +137,6 @@ fn RawFile.part(self, from: Size, to: Size) -> List<u8> {
 // What a few lines of the portrait add to the preview and to the instructions.
 type Band { rows: png.Rows, text: Text }
 
-fn make_band(page: Page, first_line: Size, palette: Palette) -> Band {
-  typed = page.band(first_line, palette)
-  Band { rows: typed.draw(), text: instructions.write(typed, first_line) }
-}
-
 // Where the preview goes. A device, such as /dev/null, can only be given all of it at once.
 type Target = file(file_changes.Writer) | device(List<u8>)
 
@@ -156,13 +151,21 @@ type Output { target: Target, encoder: png.Encoder, texts: List<Text> }
 
 // Works out the bands on all cores, and writes each to the preview while the later ones are made.
 // Returns the instructions too, in parts.
-fn fill(take target: Target, page: Page, palette: Palette) -> (Target, List<Text>) {
+fn fill<E: Copy>(
+  take target: Target,
+  page: Page,
+  palette: Palette,
+  read_part: concurrent fn(Size, Size) -> List<u8> fails E,
+) -> (Target, List<Text>) {
   encoder = png.Encoder(page.grid.columns * patch.width, page.grid.lines * patch.height)
   var output = cores.fold(
     page.bands(),
     :in_order,
     Output { target, encoder, texts: [instructions.heading(page.grid)] },
-    first_line => make_band(page, first_line, palette),
+    first_line => {
+      typed = page.band(first_line, palette, read_part)
+      Band { rows: typed.draw(), text: instructions.write(typed, first_line) }
+    },
     (edit so_far, take band) => {
       so_far.encoder.add(band.rows, piece => so_far.target.add(piece))
       so_far.texts.push(take band.text)
@@ -174,13 +177,20 @@ fn fill(take target: Target, page: Page, palette: Palette) -> (Target, List<Text
 }
 
 // Saves the preview, and returns the instructions.
-fn save_portrait(page: Page, palette: Palette, preview: Path) -> List<Text> {
+fn save_portrait<E: Copy>(
+  page: Page,
+  palette: Palette,
+  preview: Path,
+  read_part: concurrent fn(Size, Size) -> List<u8> fails E,
+) -> List<Text> {
   var texts = List<Text>()
   file_changes.save_by_writer(preview, (edit writer) => {
-    (:file(filled), written) = fill(:file(writer.take()), page, palette) else panic("it's a file")
+    (:file(filled), written) =
+      fill(:file(writer.take()), page, palette, read_part) else panic("it's a file")
     (writer, texts) = (filled, written)
   }) catch io.Error { reason: :invalid, .. } {
-    (:device(contents), written) = fill(:device([]), page, palette) else panic("it's a device")
+    (:device(contents), written) =
+      fill(:device([]), page, palette, read_part) else panic("it's a device")
     io.save(preview, contents)
     texts = written
   }
@@ -197,7 +207,7 @@ fn type_picture<E: Copy>(
 ) -> List<Text> {
   paper = Grid { columns: options.columns, lines: options.lines }
   page = Page(width, height, paper, options.gamma, palette.black(), read_part)
-  save_portrait(page, palette, options.preview_path()) catch e {
+  save_portrait(page, palette, options.preview_path(), read_part) catch io.Error(e) {
     fail Failure.write_failed("can't save the preview: {e}")
   }
 }

@@ -34,10 +34,20 @@ fn fit(width: Size, height: Size, paper: Grid) -> Grid {
 }
 
 // The picture, scaled to the paper, and the ink that each of its shades should get.
-pub type Page { pub readonly grid: Grid, strips: List<Strip>, curve: Curve }
+//
+// A page with more pixels than its picture doesn't keep its strips, since scaling them again is
+// quicker than filling that much memory.
+pub type Page { pub readonly grid: Grid, scaler: Scaler, kept: List<Strip>?, curve: Curve }
 
-// `read_part` is called on all cores, and does what `Picture.part` does, so the picture needn't be
-// in memory.
+// The page is worked out in bands of four lines, which are just five strips.
+const band_lines = 4
+const band_strips = band_lines * patch.height / strip_height
+
+// Where strips aren't kept, the sample of shades comes from one in this many.
+const sample_step = 16
+
+// Here and below, `read_part` does what `Picture.part` does, so that the picture needn't be in
+// memory. It's called on all cores.
 pub fn Page.new<E: Copy>(
   width: Size,
   height: Size,
@@ -52,42 +62,63 @@ pub fn Page.new<E: Copy>(
 
   grid = fit(width, height, paper)
   scaler = Scaler(width, height, grid.columns * patch.width, grid.lines * patch.height)
-  scaled = cores.map(List.filled_by(scaler.strip_count(), number => number), number => {
-    (from, to) = scaler.old_pixels(number)
-    scaler.strip(number, read_part(from, to))
-  })
+  keeps_strips = grid.columns * grid.lines <= width * height / patch.area
+  step = if keeps_strips { 1 } else { sample_step }
+  numbers = List.filled_by(scaler.strip_count().ceil_div(step), at => at * step)
+  scaled = cores.map(numbers, number => scale_strip(scaler, number, read_part))
+  middle = Middle.guess(strips.sample(scaled))
 
-  var page = Page { grid, strips: scaled, curve: [0; 256] }
-  middle = Middle.guess(strips.sample(page.strips))
-  var counts = page.tally(middle)
-  if not middle.can_be_lumped(counts) { counts = page.tally(contrast.no_middle) }
+  var page = Page { grid, scaler, kept: if keeps_strips { scaled } else { none }, curve: [0; 256] }
+  var counts = page.tally(middle, read_part)
+  if not middle.can_be_lumped(counts) { counts = page.tally(contrast.no_middle, read_part) }
   page.curve = contrast.curve_for(counts, gamma, black)
   page
 }
 
-// The page is worked out in bands of four lines, which are just five strips.
-const band_lines = 4
-const band_strips = band_lines * patch.height / strip_height
+fn scale_strip<E>(
+  scaler: Scaler,
+  number: Size,
+  read_part: fn(Size, Size) -> List<u8> fails E,
+) -> Strip {
+  (from, to) = scaler.old_pixels(number)
+  scaler.strip(number, read_part(from, to))
+}
 
 // The first line of each band.
 pub fn Page.bands(self) -> List<Size> {
   List.filled_by(@grid.lines.ceil_div(band_lines), number => number * band_lines)
 }
 
-fn Page.band_strips(self, first_line: Size) -> [Strip] {
-  @strips[first_line / band_lines * band_strips..].first_items(band_strips)
+// Lends a band's strips to `use`.
+inline fn Page.with_strips<R: Owned, E>(
+  self,
+  first_line: Size,
+  read_part: fn(Size, Size) -> List<u8> fails E,
+  use: fn([Strip]) -> R,
+) -> R {
+  first = first_line / band_lines * band_strips
+  end = min(first + band_strips, @scaler.strip_count())
+  if @kept is some(kept) { return use(kept[first..end]) }
+
+  var scaled = List<Strip>()
+  for number in first..end { scaled.push(scale_strip(@scaler, number, read_part)) }
+  use(scaled)
 }
 
-fn Page.tally(self, middle: Middle) -> Tally {
-  parts = cores.map(@bands(), first_line => {
+fn Page.tally<E: Copy>(
+  self,
+  middle: Middle,
+  read_part: concurrent fn(Size, Size) -> List<u8> fails E,
+) -> Tally {
+  parts = cores.map(@bands(), first_line => @with_strips(first_line, read_part, scaled => {
     var counts = [0; 256]
-    for at, strip in @band_strips(first_line) {
+    for at, strip in scaled {
       rows_left = (@grid.lines - first_line) * patch.height - at * strip_height
       strips.add_shades(edit counts, strip, min(rows_left, strip_height), middle)
     }
 
     counts
-  })
+  }))
 
   var counts = [0; 256]
   for part in parts {
@@ -97,20 +128,35 @@ fn Page.tally(self, middle: Middle) -> Tally {
   counts
 }
 
-// The part of the portrait that's in the band that starts at `first_line`.
-pub fn Page.band(self, first_line: Size, palette: Palette) -> Portrait {
-  claim result.grid.columns == @grid.columns and first_line + result.grid.lines <= @grid.lines
-  claim every pair in result.pairs { palette.pairs.has(pair) }
-
-  grid = Grid { columns: @grid.columns, lines: min(@grid.lines - first_line, band_lines) }
-  scaled = @band_strips(first_line)
+fn choose_pairs(scaled: [Strip], grid: Grid, curve: Curve, palette: Palette) -> List<Pair> {
+  claim every pair in result { palette.pairs.has(pair) }
 
   var pairs = List<Pair>(), patches = List.filled(grid.columns, tiles.blank)
   for line in 0..grid.lines {
-    strips.cut_patches(scaled, line, @curve, edit patches)
+    strips.cut_patches(scaled, line, curve, edit patches)
     for wanted in patches { pairs.push(palette.closest(wanted)) }
   }
 
+  pairs
+}
+
+// The part of the portrait that's in the band that starts at `first_line`.
+pub fn Page.band<E>(
+  self,
+  first_line: Size,
+  palette: Palette,
+  read_part: fn(Size, Size) -> List<u8> fails E,
+) -> Portrait {
+  claim if succeeds {
+    result.grid.columns == @grid.columns and first_line + result.grid.lines <= @grid.lines
+  }
+
+  claim if succeeds {
+    every pair in result.pairs { palette.pairs.has(pair) }
+  }
+
+  grid = Grid { columns: @grid.columns, lines: min(@grid.lines - first_line, band_lines) }
+  pairs = @with_strips(first_line, read_part, scaled => choose_pairs(scaled, grid, @curve, palette))
   Portrait { grid, pairs }
 }
 

@@ -15,7 +15,9 @@ fn compose(source: Picture, paper: Grid, gamma: Gamma, palette: Palette) -> Port
     palette.black(),
     (from, to) => source.part(from, to),
   )
-  pairs = scaled.bands().flat_map(first_line => scaled.band(first_line, palette).pairs)
+  pairs = scaled.bands().flat_map(
+    first_line => scaled.band(first_line, palette, (from, to) => source.part(from, to)).pairs
+  )
   Portrait { grid: scaled.grid, pairs }
 }
 
