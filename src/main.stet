@@ -140,9 +140,22 @@ type Band { rows: png.Rows, text: Text }
 // Where the preview goes. A device, such as /dev/null, can only be given all of it at once.
 type Target = file(file_changes.Writer) | device(List<u8>)
 
+// The file is written in pieces of just this size, since a disk takes whole pages a third faster.
+const piece_size = 64 * 1024
+
+fn add_in_pieces(edit writer: file_changes.Writer, bytes: [u8]) {
+  var rest = bytes
+  while not rest.is_empty() {
+    part = rest.first_items(piece_size - writer.position() % piece_size)
+    rest = rest[part.size..]
+    writer.add(part)
+    if writer.position() % piece_size == 0 { writer.flush() }
+  }
+}
+
 fn Target.add(edit self, bytes: [u8]) {
   match edit self {
-    :file(writer) => writer.add(bytes)
+    :file(writer) => add_in_pieces(edit writer, bytes)
     :device(contents) => contents.extend(bytes)
   }
 }
@@ -157,7 +170,9 @@ fn fill<E: Copy>(
   palette: Palette,
   read_part: concurrent fn(Size, Size) -> List<u8> fails E,
 ) -> (Target, List<Text>) {
-  encoder = png.Encoder(page.grid.columns * patch.width, page.grid.lines * patch.height)
+  (encoder, start) =
+    png.Encoder.start(page.grid.columns * patch.width, page.grid.lines * patch.height)
+  target.add(start)
   var output = cores.fold(
     page.bands(),
     :in_order,
@@ -172,7 +187,7 @@ fn fill<E: Copy>(
     },
   )
 
-  output.target.add((take output.encoder).finish())
+  output.target.add(output.encoder.finish())
   (take output.target, take output.texts)
 }
 

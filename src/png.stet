@@ -9,9 +9,6 @@ const signature: [u8; 8] = [0x89, 'P', 'N', 'G', '\r', '\n', 0x1a, '\n']
 const zlib_header: [u8; 2] = [0x78, 0x01]
 const max_block_size = 65_535
 
-// The file is written in pieces of just this size, since a disk takes whole pages a third faster.
-const piece_size = 256 * 1024
-
 // Some rows as the file stores them. Each starts with a 0, which says that it isn't filtered.
 pub type Rows { pub readonly bytes: List<u8>, sums: adler.Sums }
 
@@ -24,7 +21,6 @@ pub fn Rows.drawn(width: Size, count: Size, draw: fn(edit [u8])) -> Rows {
 }
 
 pub type Encoder {
-  unwritten: List<u8>,
   left_in_picture: Size,
   left_in_block: Size = 0,
   block_crc: u32 = 0,
@@ -46,61 +42,58 @@ fn header(width: Size, height: Size) -> List<u8> {
   body
 }
 
-pub fn Encoder.new(width: Size, height: Size) -> Encoder {
+// Returns the start of the file too.
+pub fn Encoder.start(width: Size, height: Size) -> (Encoder, List<u8>) {
   require width <= max_side, height <= max_side
 
   var file = List<u8>()
-  file.reserve(piece_size + 2 * max_block_size)
   file.extend(signature)
   add_chunk(edit file, "IHDR", header(width, height))
 
   // A reader joins the IDAT chunks into one zlib stream.
   add_chunk(edit file, "IDAT", zlib_header)
-  Encoder { unwritten: file, left_in_picture: (width + 1) * height }
+  (Encoder { left_in_picture: (width + 1) * height }, file)
 }
 
-// Each stored block of the stream has a chunk of its own.
-fn Encoder.start_block(edit self) {
+// Each stored block of the stream has a chunk of its own. Returns what comes before its bytes.
+fn Encoder.start_block(edit self) -> List<u8> {
   @left_in_block = min(@left_in_picture, max_block_size)
-  @unwritten.put_be32(u32(5 + @left_in_block))
 
-  start = @unwritten.size
-  @unwritten.extend("IDAT")
-  @unwritten.push(if @left_in_block == @left_in_picture { 1 } else { 0 })
-  @unwritten.put_le16(u16(@left_in_block))
-  @unwritten.put_le16(~u16(@left_in_block))
-  @block_crc = crc.crc32(0, @unwritten[start..])
+  var start = List<u8>()
+  start.put_be32(u32(5 + @left_in_block))
+  start.extend("IDAT")
+  start.push(if @left_in_block == @left_in_picture { 1 } else { 0 })
+  start.put_le16(u16(@left_in_block))
+  start.put_le16(~u16(@left_in_block))
+  @block_crc = crc.crc32(0, start[4..])
+  start
 }
 
-// Adds the next rows, and passes each piece of the file that they complete to `write`.
+// Adds the next rows, and passes their part of the file to `write`.
 pub fn Encoder.add<E>(edit self, rows: Rows, write: fn([u8]) fails E) {
   require rows.bytes.size <= @left_in_picture
 
   @sums = @sums.then(rows.sums)
   var rest = rows.bytes[..]
   while not rest.is_empty() {
-    if @left_in_block == 0 { @start_block() }
+    if @left_in_block == 0 { write(@start_block()) }
     part = rest.first_items(@left_in_block)
     rest = rest[part.size..]
 
-    @unwritten.extend(part)
     @block_crc = crc.crc32(@block_crc, part)
     @left_in_block -= part.size
     @left_in_picture -= part.size
-    if @left_in_block == 0 { @unwritten.put_be32(@block_crc) }
-
-    if @unwritten.size >= piece_size {
-      write(@unwritten[..piece_size])
-      @unwritten.remove_range(0, piece_size)
-    }
+    write(part)
+    if @left_in_block == 0 { write(@block_crc.be_bytes()) }
   }
 }
 
-// Returns the rest of the file, once all the rows have been added.
-pub fn Encoder.finish(take self) -> List<u8> {
+// Returns the end of the file, once all the rows have been added.
+pub fn Encoder.finish(self) -> List<u8> {
   require @left_in_picture == 0
 
-  add_chunk(edit @unwritten, "IDAT", @sums.checksum().be_bytes())
-  add_chunk(edit @unwritten, "IEND", [])
-  take @unwritten
+  var file = List<u8>()
+  add_chunk(edit file, "IDAT", @sums.checksum().be_bytes())
+  add_chunk(edit file, "IEND", [])
+  file
 }

@@ -4,7 +4,7 @@ import ./picture { Picture }
 import ./plain
 
 fn encode(picture: Picture, rows_at_once: Size = 1) -> List<u8> {
-  var file = List<u8>(), encoder = Encoder(picture.width, picture.height)
+  var (encoder, file) = Encoder.start(picture.width, picture.height)
   for band in picture.pixels.chunks(picture.width * rows_at_once) {
     rows = Rows.drawn(picture.width, band.size / picture.width, (edit bytes) => {
       for y, row in band.chunks(picture.width) {
@@ -38,7 +38,7 @@ test "rows that exactly fill a block end the stream there" {
   expect file.contains(concat(["IDAT", [1, 0xff, 0xff, 0, 0]]))
 }
 
-// These widths end rows before, at and after the end of a block, and fill more than one piece.
+// These widths end rows before, at and after the end of a block.
 test "the file is the plain one's, however its rows are added" {
   set_time_limit(120s)
   (width, height) = each((1, 1), (999, 70), (65_533, 3), (65_534, 5), (65_535, 2), (140_000, 2))
