@@ -160,26 +160,17 @@ pub fn Page.band<E>(
   Portrait { grid, pairs }
 }
 
-// Pairs are drawn this many at a time, which stay in the cache.
-const batch = 32
-
 // Draws one line's pairs on rows that each start with a byte for the PNG.
 simd fn draw_line(pairs: [Pair], edit rows: [u8]) {
-  var shades = [patch.blank; batch]
-  for number, some_pairs in pairs.chunks(batch) {
-    for at, pair in some_pairs {
-      ink = pair.ink()
-      for k in 0..patch.area { shades[at][k] = white - ink[k] }
-    }
+  stride = pairs.size * patch.width + 1
+  for column, pair in pairs {
+    var shades = pair.ink()
+    for at in 0..patch.area { shades[at] = white - shades[at] }
 
+    var start = 1 + column * patch.width
     for y in 0..patch.height {
-      start = y * (pairs.size * patch.width + 1) + 1 + number * batch * patch.width
-      edit row = rows[start..start + some_pairs.size * patch.width]
-      for at, shade in shades[..some_pairs.size] {
-        row[at * patch.width..(at + 1) * patch.width].copy_from(
-          shade[y * patch.width..(y + 1) * patch.width]
-        )
-      }
+      rows[start..start + patch.width].copy_from(shades[y * patch.width..(y + 1) * patch.width])
+      start += stride
     }
   }
 }
