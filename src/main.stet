@@ -170,6 +170,10 @@ fn fill<E: Copy>(
   palette: Palette,
   read_part: concurrent fn(Size, Size) -> List<u8> fails E,
 ) -> (Target, List<Text>) {
+  claim before instructions.write(written, _) {
+    every pair in written.pairs { palette.pairs.has(pair) }
+  }
+
   (encoder, start) =
     png.Encoder.start(page.grid.columns * patch.width, page.grid.lines * patch.height)
   target.add(start)
@@ -269,7 +273,7 @@ fn run(options: Options) {
   }
 
   keys = choose_keys(options)
-  texts = if keys == palette.usual_keys {
+  texts = if keys == palette.usual.keys {
     type_portrait(options, palette.usual)
   } else {
     type_portrait(options, Palette(keys))

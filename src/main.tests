@@ -126,6 +126,22 @@ test "the owner's keys and paper are enough to type the preview" (
   })
 }
 
+test "the usual keys, whose palette is built in" with scenarios {
+  with_tool(() => {
+    lines = """
+      Line 1
+        pass 1  col   1:  H  2×p  2×_  I  2×(  ,  :  .
+        pass 2  col   1:  2×@  2×K  P  2×;  .  '
+
+      Line 2
+        pass 1  col   1:  2×'  "  T  ;  I  j  2×_  q  2×p
+        pass 2  col   1:  "  2×7  ␣  7  I  (  0  A  g  2×_
+      """
+
+    expect run_command("pet.pgm --columns 12") == success("12 columns wide and 2 lines tall", lines)
+  })
+}
+
 test "the keys of every --without are left out" with scenarios {
   with_tool(() => {
     lines = """

@@ -25,9 +25,13 @@ pub spec fn is_typable(pair: Pair, keys: [Key]) -> Bool {
 }
 
 // The pairs go from the lightest to the darkest, so that a tie goes to the lighter.
-pub type Palette { pub readonly pairs: List<Pair>, looks: Candidates }
+pub type Palette { pub readonly keys: List<Key>, pub readonly pairs: List<Pair>, looks: Candidates }
   where not pairs.is_empty() and looks.patches.size == pairs.size
   claim every at in 0..@pairs.size { @looks.patches[at] == tiles.of(@pairs[at].look()) }
+  claim every pair in @pairs { is_typable(pair, @keys) }
+  claim every a in @keys {
+    every b in @keys { has_pair(@pairs, a, b) }
+  }
 
 // Two keys leave the same ink in either order, so only one order is listed.
 fn all_pairs(keys: [Key]) -> List<Pair> {
@@ -46,10 +50,7 @@ fn all_pairs(keys: [Key]) -> List<Pair> {
 
 pub fn Palette.new(keys: [Key]) -> Palette {
   require not keys.is_empty()
-  claim every pair in result.pairs { is_typable(pair, keys) }
-  claim every a in keys {
-    every b in keys { has_pair(result.pairs, a, b) }
-  }
+  claim result.keys == keys
 
   pairs = all_pairs(keys)
   looks = parallel.map(pairs, pair => pair.look())
@@ -62,12 +63,11 @@ pub fn Palette.new(keys: [Key]) -> Palette {
   // Sorting loses no pair.
   prove every at in 0..pairs.size { order.has(at) and sorted.has(pairs[at]) }
 
-  Palette { pairs: sorted, looks: Candidates(order.map(at => tiles.of(looks[at]))) }
+  Palette { keys, pairs: sorted, looks: Candidates(order.map(at => tiles.of(looks[at]))) }
 }
 
 // Most machines have the usual keys, so their palette is worked out when the program is built.
-pub const usual_keys: List<Key> = keyboard.usable_keys(keyboard.usual_keys, broken: "")
-pub const usual: Palette = Palette(usual_keys)
+pub const usual: Palette = Palette(keyboard.usable_keys(keyboard.usual_keys, broken: ""))
 
 // The ink to ask for where the picture is black. It's a fifth more than the darkest pair's mean,
 // so that eyes and noses get the heaviest pairs, and not just the most even ones.
