@@ -24,14 +24,15 @@ type Group {
 // The least and the most ink in each row of tiles, for one group in each lane.
 type Ranges { lows: [[RowInk; lanes]; tiles.down], highs: [[RowInk; lanes]; tiles.down], used: u32 }
 
-pub type Candidates {
-  pub readonly patches: List<Tiled>,
-  groups: List<Group>,
-  ranges: List<Ranges>,
-  guesses: [u16; 256],  // the closest candidate to each even gray
-}
-  tested claim not @patches.is_empty() and @guesses.all(guess => guess < @patches.size)
-  tested claim (@groups, @ranges) == index_of(@patches)
+type Index { groups: List<Group>, ranges: List<Ranges> }
+
+// For each of some even grays, the closest candidate. A search starts from the nearest gray's.
+const gray_step = 4
+type Guesses = [u16; 256 / gray_step]
+
+pub type Candidates { pub readonly patches: List<Tiled>, index: Index, guesses: Guesses }
+  tested claim every guess in @guesses { guess < @patches.size }
+  tested claim @index == Index(@patches)
 
 // `best` is what a plain search of every candidate would pick: none is closer, and none before it
 // is as close.
@@ -86,7 +87,7 @@ fn arrange(edit members: [Member]) {
   arrange(edit members[middle..])
 }
 
-simd fn index_of(patches: [Tiled]) -> (List<Group>, List<Ranges>) {
+simd fn Index.new(patches: [Tiled]) -> Index {
   inks = patches.map(tiled => tiles.inks(tiled))
   var members =
     List.filled_by(inks.size, at => Member { position: u16(at), rows: row_inks(inks[at]) })
@@ -127,7 +128,7 @@ simd fn index_of(patches: [Tiled]) -> (List<Group>, List<Ranges>) {
     groups.push(group)
   }
 
-  (groups, ranges)
+  Index { groups, ranges }
 }
 
 // A position has to fit in 16 bits. All 95 keys make only 4,560 pairs.
@@ -135,14 +136,16 @@ pub fn Candidates.new(take patches: List<Tiled>) -> Candidates {
   require 0 < patches.size <= 1 << 16
   claim result.patches == old patches
 
-  (groups, ranges) = index_of(patches)
-  var candidates = Candidates { patches, groups, ranges, guesses: [0; 256] }
-  for gray in 1..256 {
-    candidates.guesses[gray] = candidates.guesses[gray - 1]
-    candidates.guesses[gray] = u16(candidates.closest(tiles.of([u8(gray); patch.area])))
+  index = Index(patches)
+  var guesses: Guesses = [0; 256 / gray_step]
+  for at in 0..guesses.size {
+    // The search for this gray starts from the last one's answer.
+    if at > 0 { guesses[at] = guesses[at - 1] }
+    gray = tiles.of([u8(at * gray_step + gray_step / 2); patch.area])
+    guesses[at] = u16(index.closest(patches, guesses, gray))
   }
 
-  candidates
+  Candidates { patches, index, guesses }
 }
 
 // Has a bit for each group that may have a candidate within `limit` of a patch.
@@ -171,17 +174,15 @@ inline fn Group.within(self, inks: Inks, half: HalfInk, limit: u16) -> u32 {
   masks.bitmask_x32(k => shared[k] >= (@halves[k] + half).saturating_sub(limit / 2)) & @used
 }
 
-// Returns the position of the closest candidate, and of the first one if several are as close.
-pub simd fn Candidates.closest(self, target: Tiled) -> Size {
-  tested claim is_first_closest(@patches, target, result)
-
+// The answer is the same for any guesses. Good ones only make it quicker.
+simd fn Index.closest(self, patches: [Tiled], guesses: Guesses, target: Tiled) -> Size {
   inks = tiles.inks(target)
   rows = row_inks(inks)
   half = half_of(rows)
-  guess = @guesses[half / (patch.area / 2)]
+  guess = guesses[half / (gray_step * patch.area / 2)]
 
   // The position goes below the distance, so that the least of these numbers wins any tie too.
-  var best = distance(@patches[guess], target) << 16 | guess
+  var best = distance(patches[guess], target) << 16 | guess
   for number, ranges in @ranges {
     var groups = u64(ranges.within(rows, u16(best >> 16)))
     while groups != 0 {
@@ -189,7 +190,7 @@ pub simd fn Candidates.closest(self, target: Tiled) -> Size {
       var members = u64(group.within(inks, half, u16(best >> 16)))
       while members != 0 {
         at = group.positions[masks.first_set_bit(members)]
-        best = min(best, distance(@patches[at], target) << 16 | at)
+        best = min(best, distance(patches[at], target) << 16 | at)
         members = masks.clear_first_set_bit(members)
       }
 
@@ -198,4 +199,11 @@ pub simd fn Candidates.closest(self, target: Tiled) -> Size {
   }
 
   best & 0xffff
+}
+
+// Returns the position of the closest candidate, and of the first one if several are as close.
+pub fn Candidates.closest(self, target: Tiled) -> Size {
+  tested claim is_first_closest(@patches, target, result)
+
+  @index.closest(@patches, @guesses, target)
 }
