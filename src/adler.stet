@@ -30,6 +30,7 @@ simd fn sums_by_lanes(bytes: [u8]) -> Sums {
 
   var lows = [u32(0); lanes], highs = [u32(0); lanes]
   for step in 0..bytes.size / lanes {
+    // This is why no sum overflows, so the loop needs no guards.
     invariant every k in 0..lanes { lows[k] <= 255 * step and highs[k] <= 255 * max_steps * step }
 
     for k in 0..lanes {
