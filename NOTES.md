@@ -31,5 +31,6 @@ None.
 - A listed key with no built-in shape, such as ½, isn't used. It's named in one warning, however
   often it's listed. If no key but the space bar is left, the run is refused.
 - Both forms of PGM are read (P2 and P5), at up to 16 bits. A file with several pictures is refused.
+- If the picture is rewritten while it's being read, it's read again from the start.
 - An existing preview is replaced. If it can't be saved, no instructions are printed.
 - The paper's size is limited only by what a PNG can hold, and by memory.
