@@ -26,6 +26,14 @@ pub fn total_ink(patch: Patch) -> Int {
   sum
 }
 
+pub spec fn difference_up_to(a: Patch, b: Patch, count: Int) -> Int {
+  if not (0 < count <= area) { return 0 }
+  difference_up_to(a, b, count - 1) + (Int(a[count - 1]) - Int(b[count - 1])).abs()
+}
+
+// The spec's measure of a match: the sum of the absolute differences between two patches' pixels.
+pub spec fn difference(a: Patch, b: Patch) -> Int { difference_up_to(a, b, area) }
+
 // Each strike darkens its share of what the other left bare, so their order makes no difference.
 pub simd fn overstrike(a: Patch, b: Patch) -> Patch {
   var both = blank

@@ -1,4 +1,6 @@
 // A patch in the order that the search wants: in square tiles, three across and five down.
+part proofs/tiles
+
 import ./patch { Patch }
 
 pub const side = 4
@@ -16,10 +18,29 @@ pub type Inks = [Ink; count + 1]
 
 pub const blank: Tiled = [0; 256]
 
+// Which of a patch's pixels goes at a place in its tiles.
+pub spec fn source(at: Int) -> Int {
+  (tile, row, column) = (at / area, at % area / side, at % side)
+  (tile / across * side + row) * patch.width + tile % across * side + column
+}
+
+pub spec fn is_tiling(tiled: Tiled, pixels: Patch) -> Bool {
+  (every at in 0..patch.area { tiled[at] == pixels[source(at)] })
+    and (every at in patch.area..tiled.size { tiled[at] == 0 })
+}
+
 pub fn of(pixels: Patch) -> Tiled {
+  claim is_tiling(result, pixels)
+
   var tiled = blank
   for tile in 0..count {
+    invariant every at in 0..tile * area { tiled[at] == pixels[source(at)] }
+    invariant every at in patch.area..tiled.size { tiled[at] == 0 }
+
     for row in 0..side {
+      invariant every at in 0..tile * area + row * side { tiled[at] == pixels[source(at)] }
+      invariant every at in patch.area..tiled.size { tiled[at] == 0 }
+
       from = (tile / across * side + row) * patch.width + tile % across * side
       tiled.store_le32(tile * area + row * side, pixels.load_le32(from))
     }
@@ -60,13 +81,22 @@ pub inline fn inks(tiled: Tiled) -> Inks {
   totals
 }
 
-// The spec's measure of a match, over the first `size` pixels.
+// The measure of a match, over the first `size` places in the tiles.
 pub spec fn difference_up_to(a: Tiled, b: Tiled, size: Int) -> Int {
   if not (0 < size <= a.size) { return 0 }
   difference_up_to(a, b, size - 1) + (Int(a[size - 1]) - Int(b[size - 1])).abs()
 }
 
 pub spec fn difference(a: Tiled, b: Tiled) -> Int { difference_up_to(a, b, a.size) }
+
+// Tiling keeps each pixel once, so the measure is the same as on the patches themselves.
+pub proof fn tiling_keeps_difference(a: Tiled, b: Tiled, a_pixels: Patch, b_pixels: Patch) {
+  require is_tiling(a, a_pixels), is_tiling(b, b_pixels)
+  claim difference(a, b) == patch.difference(a_pixels, b_pixels)
+
+  rows_of_tiles_agree(a, b, a_pixels, b_pixels, down)
+  spare_tile_adds_nothing(a, b, 256)
+}
 
 // The sum of the absolute differences between two patches' pixels.
 //
