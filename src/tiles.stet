@@ -51,6 +51,10 @@ pub fn of(pixels: Patch) -> Tiled {
 
 // Adds each two neighbors, in `a` and then in `b`.
 inline fn add_neighbors(a: [u32; 16], b: [u32; 16]) -> [u32; 16] {
+  claim every k in 0..8 {
+    result[k] == a[2 * k] + a[2 * k + 1] and result[k + 8] == b[2 * k] + b[2 * k + 1]
+  }
+
   var evens = [u32(0); 16], odds = [u32(0); 16]
   for k in 0..16 {
     evens[k] = if k < 8 { a[2 * k] } else { b[2 * k - 16] }
@@ -64,14 +68,42 @@ inline fn add_neighbors(a: [u32; 16], b: [u32; 16]) -> [u32; 16] {
   evens
 }
 
+spec fn row_ink(tiled: Tiled, row: Int) -> Int {
+  if not (0 <= row < 64) { return 0 }
+  Int(tiled[4 * row]) + tiled[4 * row + 1] + tiled[4 * row + 2] + tiled[4 * row + 3]
+}
+
+pub spec fn ink_in(tiled: Tiled, tile: Int) -> Int {
+  opaque
+
+  row_ink(tiled, 4 * tile) + row_ink(tiled, 4 * tile + 1)
+    + row_ink(tiled, 4 * tile + 2) + row_ink(tiled, 4 * tile + 3)
+}
+
+inline fn add_bytes(four: u32) -> u32 {
+  claim result == four % 256 + four / 256 % 256 + four / 65_536 % 256 + four / 16_777_216
+
+  two = (four & 0x00ff_00ff) + ((four >> 8) & 0x00ff_00ff)
+  (two & 0xffff) + (two >> 16)
+}
+
 pub inline fn inks(tiled: Tiled) -> Inks {
+  claim every tile in 0..=count { result[tile] == ink_in(tiled, tile) }
+
   // Each lane adds up one row of a tile.
   var rows = [[u32(0); 16]; 4]
   for part in 0..4 {
+    invariant every done in 0..part {
+      every k in 0..16 { rows[done][k] == row_ink(tiled, 16 * done + k) }
+    }
+
     for k in 0..16 {
-      four = tiled.load_le32(64 * part + 4 * k)
-      two = (four & 0x00ff_00ff) + ((four >> 8) & 0x00ff_00ff)
-      rows[part][k] = (two & 0xffff) + (two >> 16)
+      invariant every done in 0..part {
+        every j in 0..16 { rows[done][j] == row_ink(tiled, 16 * done + j) }
+      }
+      invariant every j in 0..k { rows[part][j] == row_ink(tiled, 16 * part + j) }
+
+      rows[part][k] = add_bytes(tiled.load_le32(64 * part + 4 * k))
     }
   }
 
@@ -98,12 +130,27 @@ pub proof fn tiling_keeps_difference(a: Tiled, b: Tiled, a_pixels: Patch, b_pixe
   spare_tile_adds_nothing(a, b, 256)
 }
 
+// How far apart the totals of two patches' first `size` tiles are.
+pub spec fn ink_gap(a: Tiled, b: Tiled, size: Int) -> Int {
+  if size <= 0 { return 0 }
+  ink_gap(a, b, size - 1) + (ink_in(a, size - 1) - ink_in(b, size - 1)).abs()
+}
+
+// Two patches differ by at least as much as the totals of their tiles do.
+pub proof fn totals_are_no_farther(a: Tiled, b: Tiled) {
+  claim ink_gap(a, b, count) <= difference(a, b)
+
+  first_totals_are_no_farther(a, b, count)
+  tile_total_is_no_farther(a, b, count)
+}
+
 // The sum of the absolute differences between two patches' pixels.
 //
 // In a `simd fn` this becomes `vpsadbw`, which takes 32 or 64 pixels at once. The sum has to be an
 // Int for that: a narrower one takes five instructions in place of one.
 pub inline fn distance(a: Tiled, b: Tiled) -> Int {
   claim result == difference(a, b)
+  claim 0 <= result <= 255 * a.size
 
   var sum = 0
   for at in 0..a.size { sum += (Int(a[at]) - Int(b[at])).abs() }

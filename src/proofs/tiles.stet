@@ -56,3 +56,32 @@ proof fn spare_tile_adds_nothing(a: Tiled, b: Tiled, size: Int) {
   require patch.area <= size <= a.size, every at in patch.area..a.size { a[at] == b[at] }
   claim difference_up_to(a, b, size) == difference_up_to(a, b, patch.area)
 }
+
+proof fn row_total_is_no_farther(a: Tiled, b: Tiled, row: Int) {
+  require 0 <= row < 64
+  claim (row_ink(a, row) - row_ink(b, row)).abs()
+    <= difference_up_to(a, b, 4 * row + 4) - difference_up_to(a, b, 4 * row) by {
+    unfold difference_up_to(a, b, 4 * row + 4) 4
+  }
+}
+
+proof fn tile_total_is_no_farther(a: Tiled, b: Tiled, tile: Int) {
+  require 0 <= tile <= count
+  claim (ink_in(a, tile) - ink_in(b, tile)).abs()
+    <= difference_up_to(a, b, area * tile + area) - difference_up_to(a, b, area * tile)
+
+  row_total_is_no_farther(a, b, 4 * tile)
+  row_total_is_no_farther(a, b, 4 * tile + 1)
+  row_total_is_no_farther(a, b, 4 * tile + 2)
+  row_total_is_no_farther(a, b, 4 * tile + 3)
+}
+
+proof fn first_totals_are_no_farther(a: Tiled, b: Tiled, size: Int) {
+  require 0 <= size <= count
+  claim ink_gap(a, b, size) <= difference_up_to(a, b, area * size)
+
+  if size > 0 {
+    first_totals_are_no_farther(a, b, size - 1)
+    tile_total_is_no_farther(a, b, size - 1)
+  }
+}
