@@ -76,8 +76,10 @@ spec fn row_ink(tiled: Tiled, row: Int) -> Int {
 pub spec fn ink_in(tiled: Tiled, tile: Int) -> Int {
   opaque
 
-  row_ink(tiled, 4 * tile) + row_ink(tiled, 4 * tile + 1)
-    + row_ink(tiled, 4 * tile + 2) + row_ink(tiled, 4 * tile + 3)
+  row_ink(tiled, 4 * tile)
+    + row_ink(tiled, 4 * tile + 1)
+    + row_ink(tiled, 4 * tile + 2)
+    + row_ink(tiled, 4 * tile + 3)
 }
 
 inline fn add_bytes(four: u32) -> u32 {
@@ -101,6 +103,7 @@ pub inline fn inks(tiled: Tiled) -> Inks {
       invariant every done in 0..part {
         every j in 0..16 { rows[done][j] == row_ink(tiled, 16 * done + j) }
       }
+
       invariant every j in 0..k { rows[part][j] == row_ink(tiled, 16 * part + j) }
 
       rows[part][k] = add_bytes(tiled.load_le32(64 * part + 4 * k))

@@ -60,7 +60,7 @@ proof fn spare_tile_adds_nothing(a: Tiled, b: Tiled, size: Int) {
 proof fn row_total_is_no_farther(a: Tiled, b: Tiled, row: Int) {
   require 0 <= row < 64
   claim (row_ink(a, row) - row_ink(b, row)).abs()
-    <= difference_up_to(a, b, 4 * row + 4) - difference_up_to(a, b, 4 * row) by {
+      <= difference_up_to(a, b, 4 * row + 4) - difference_up_to(a, b, 4 * row) by {
     unfold difference_up_to(a, b, 4 * row + 4) 4
   }
 }
