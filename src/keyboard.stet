@@ -5,12 +5,21 @@ import ./font { Key, space }
 pub const usual_keys =
   "ABCDEFGHIJKLMNOPQRSTUVWXYZabcdefghijklmnopqrstuvwxyz0123456789" + `!"#$%&'()*+,-./:;=?@_`
 
+// In ASCII order, with none twice.
+pub spec fn are_in_order(keys: [Key]) -> Bool {
+  every j in 0..keys.size {
+    every i in 0..j { keys[i] < keys[j] }
+  }
+}
+
 // Returns the keys that are listed and not broken, once each and in ASCII order. The space bar is
 // always among them.
 pub fn usable_keys(listed: Str, broken: Str) -> List<Key> {
   claim every key: Key {
     result.has(key) == (key == space or (listed.bytes.has(key) and not broken.bytes.has(key)))
   }
+
+  claim are_in_order(result)
 
   var keys: List<Key> = [space]
   for key in space + 1..='~' {

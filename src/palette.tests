@@ -32,3 +32,16 @@ test "an even gray gets a pair with about as much ink" {
 test "the palette that's built in is the one that a run would work out" {
   expect usual == palette_of(keyboard.usual_keys)
 }
+
+test "equally dark pairs go in the order of their keys, and the first wins a tie" {
+  // These two are each other's mirror image.
+  (opening, closing) = (Pair { first: '(', second: ' ' }, Pair { first: ')', second: ' ' })
+  palette = palette_of(")(")
+  expect patch.total_ink(opening.look()) == patch.total_ink(closing.look())
+  expect palette.pairs[1..3] == [opening, closing]
+
+  gray = tiles.of([u8(patch.total_ink(opening.look()) / patch.area); patch.area])
+  expect tiles.distance(palette.looks.patches[1], gray)
+    == tiles.distance(palette.looks.patches[2], gray)
+  expect palette.closest(gray) == opening
+}

@@ -36,6 +36,8 @@ pub spec fn difference(a: Patch, b: Patch) -> Int { difference_up_to(a, b, area)
 
 // Each strike darkens its share of what the other left bare, so their order makes no difference.
 pub simd fn overstrike(a: Patch, b: Patch) -> Patch {
+  claim every at in 0..area { 255 - result[at] == (255 - Int(a[at])) * (255 - b[at]) / 255 }
+
   var both = blank
   for at in 0..area {
     both[at] = u8(255 - u16(255 - a[at]) * u16(255 - b[at]) / 255)
