@@ -1,12 +1,13 @@
 // Turns a picture into a grid of pairs, and draws what they'll look like.
 import cores
 import ./contrast { Curve, Gamma, Middle, Tally }
-import ./palette { Pair, Palette }
+import ./font { Key }
+import ./palette { Pair, Palette, is_best }
 import ./patch
 import ./picture { white }
 import ./png
-import ./scaling { Scaler, strip_height }
-import ./strips { Strip }
+import ./scaling { Scaler, Strip, strip_height }
+import ./strips
 import ./tiles
 
 // The only limit on the paper is the size of preview that a PNG can hold.
@@ -38,6 +39,12 @@ fn fit(width: Size, height: Size, paper: Grid) -> Grid {
 // A page with more pixels than its picture doesn't keep its strips, since scaling them again is
 // quicker than filling that much memory.
 pub type Page { pub readonly grid: Grid, scaler: Scaler, kept: List<Strip>?, curve: Curve }
+  claim if @kept is some(kept) { start_at(kept, 0) }
+
+// Whether these are the page's strips, in order, and start at the top of a line.
+spec fn start_at(scaled: [Strip], line: Int) -> Bool {
+  every at, strip in scaled { (strip.number - at) * strip_height == line * patch.height }
+}
 
 // The page is worked out in bands of four lines, which are just five strips.
 const band_lines = 4
@@ -80,6 +87,8 @@ fn scale_strip<E>(
   number: Size,
   read_part: fn(Size, Size) -> List<u8> fails E,
 ) -> Strip {
+  claim if succeeds { result.number == number }
+
   (from, to) = scaler.old_pixels(number)
   scaler.strip(number, read_part(from, to))
 }
@@ -101,7 +110,13 @@ inline fn Page.with_strips<R: Owned, E>(
   if @kept is some(kept) { return use(kept[first..end]) }
 
   var scaled = List<Strip>()
-  for number in first..end { scaled.push(scale_strip(@scaler, number, read_part)) }
+  for number in first..end {
+    invariant scaled.size == number - first
+    invariant every at, strip in scaled { strip.number == first + at }
+
+    scaled.push(scale_strip(@scaler, number, read_part))
+  }
+
   use(scaled)
 }
 
@@ -114,7 +129,7 @@ fn Page.tally<E: Copy>(
     var counts = [0; 256]
     for at, strip in scaled {
       rows_left = (@grid.lines - first_line) * patch.height - at * strip_height
-      strips.add_shades(edit counts, strip, min(rows_left, strip_height), middle)
+      strips.add_shades(edit counts, strip.blocks, min(rows_left, strip_height), middle)
     }
 
     counts
@@ -128,13 +143,37 @@ fn Page.tally<E: Copy>(
   counts
 }
 
+// Each pair is the best for its own part of the strips.
+pub spec fn are_best(
+  pairs: [Pair],
+  columns: Columns,
+  keys: [Key],
+  scaled: [Strip],
+  curve: Curve,
+) -> Bool {
+  every at, pair in pairs {
+    is_best(pair, keys, strips.patch_at(scaled, curve, at / columns, at % columns))
+  }
+}
+
 fn choose_pairs(scaled: [Strip], grid: Grid, curve: Curve, palette: Palette) -> List<Pair> {
   claim every pair in result { palette.pairs.has(pair) }
+  claim are_best(result, grid.columns, palette.keys, scaled, curve)
 
   var pairs = List<Pair>(), patches = List.filled(grid.columns, tiles.blank)
   for line in 0..grid.lines {
+    invariant pairs.size == line * grid.columns
+    invariant are_best(pairs, grid.columns, palette.keys, scaled, curve)
+
     strips.cut_patches(scaled, line, curve, edit patches)
-    for wanted in patches { pairs.push(palette.closest(wanted)) }
+    for column, wanted in patches {
+      invariant pairs.size == line * grid.columns + column
+      invariant are_best(pairs, grid.columns, palette.keys, scaled, curve)
+
+      prove pairs.size / grid.columns == line and pairs.size % grid.columns == column
+      prove tiles.is_tiling(wanted, strips.patch_at(scaled, curve, line, column))
+      pairs.push(palette.closest(wanted))
+    }
   }
 
   pairs
@@ -153,6 +192,14 @@ pub fn Page.band<E>(
 
   claim if succeeds {
     every pair in result.pairs { palette.pairs.has(pair) }
+  }
+
+  // Rule 1: each pair is the best for its own patch of the scaled picture.
+  claim if succeeds and first_line % band_lines == 0 {
+    any choose_pairs(scaled, _, _, _) returned _ {
+      start_at(scaled, first_line)
+        and are_best(result.pairs, @grid.columns, palette.keys, scaled, @curve)
+    }
   }
 
   grid = Grid { columns: @grid.columns, lines: min(@grid.lines - first_line, band_lines) }

@@ -10,6 +10,10 @@ pub const block_width = 4
 // Four columns of a strip, row by row.
 pub type Block = [u8; block_width * strip_height]
 
+// Sixteen rows of the new picture. Its number, from 0 at the top, lets a proof say where it
+// belongs.
+pub type Strip { pub readonly blocks: List<Block>, pub readonly number: ProofOnly<Size> }
+
 // The old rows are blended this many pixels at a time.
 const span = 128
 
@@ -196,7 +200,9 @@ fn Scaler.taps_down(self, strip: Size) -> List<List<Tap>> {
 }
 
 // Makes one strip of the new picture. `pixels` has its `old_pixels`.
-pub simd fn Scaler.strip(self, number: Size, pixels: [u8]) -> List<Block> {
+pub simd fn Scaler.strip(self, number: Size, pixels: [u8]) -> Strip {
+  claim result.number == number
+
   (rows, taps) = (@taps_down(number), @across.taps)
   var blocks = List<Block>(), squares = [[[F32(0); 16]; 16]; squares_per_span]
   blocks.reserve(@across.firsts.size)
@@ -222,5 +228,5 @@ pub simd fn Scaler.strip(self, number: Size, pixels: [u8]) -> List<Block> {
     weights = weights[taps..]
   }
 
-  blocks
+  Strip { blocks, number: proof_only(number) }
 }

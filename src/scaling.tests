@@ -12,7 +12,7 @@ fn resize(source: Picture, width: Size, height: Size) -> Picture {
 
   pixels = List.filled_by(width * height, at => {
     (x, y) = (at % width, at / width)
-    strips[y / 16][x / 4][y % 16 * 4 + x % 4]
+    strips[y / 16].blocks[x / 4][y % 16 * 4 + x % 4]
   })
 
   Picture { width, height, pixels }
