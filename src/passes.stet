@@ -3,20 +3,20 @@ import ./font { Key, space }
 import ./palette { Pair }
 
 // One key, pressed `count` times in a row.
-pub data Run { key: Key, count: Size }
+pub data Run { key: Key, count: Size } where count >= 1
 
 pub data Passes { first: List<Run>, second: List<Run> }
 
 // The key that's pressed in each column, when the runs are typed from the left margin.
-spec fn pressed(runs: [Run]) -> [Key] {
+pub spec fn pressed(runs: [Run]) -> [Key] {
   last = runs.last() else return []
   pressed(runs[..runs.size - 1]) + range_list(0, last.count).map(_ => last.key)
 }
 
 // Past the end of a pass, the paper stays bare.
-spec fn struck(runs: [Run], column: Int) -> Key { pressed(runs).get(column) else space }
+pub spec fn struck(runs: [Run], column: Int) -> Key { pressed(runs).get(column) else space }
 
-spec fn is_either_order(a: Key, b: Key, pair: Pair) -> Bool {
+pub spec fn is_either_order(a: Key, b: Key, pair: Pair) -> Bool {
   (a == pair.first and b == pair.second) or (a == pair.second and b == pair.first)
 }
 

@@ -1,0 +1,107 @@
+// What a typist does with the instructions. This is only for claims, and is never built.
+//
+// The typist has the printed words and the letter shapes, and shares nothing else with the code
+// that writes the instructions or draws the preview.
+part proofs/typing
+
+import ./font { Key, space }
+
+// What the typist expects next. After a word that makes no sense there, they're lost for good.
+pub spec type Next = line_number | label | pass_number | column | step | lost
+
+// The keys that have been pressed on one line, from the left margin, in each of its passes.
+pub spec data Line { number: Int, first: List<Key>, second: List<Key>, pass: Int, next: Next }
+
+pub spec fn new_line() -> Line {
+  Line { number: 0, first: [], second: [], pass: 0, next: :line_number }
+}
+
+pub spec fn Line.is_understood(self) -> Bool { @next is :label | :step }
+
+// The keys of the pass that's being typed.
+pub spec fn Line.keys(self) -> [Key] {
+  if @pass == 1 { @first } else { @second }
+}
+
+pub spec fn Line.pressing(self, keys: [Key]) -> Line {
+  if @pass == 1 {
+    Line { ..self, first: @first + keys }
+  } else {
+    Line { ..self, second: @second + keys }
+  }
+}
+
+spec fn without_end(word: [u8], end: [u8]) -> [u8]? {
+  if end.size <= word.size and word[word.size - end.size..] == end {
+    word[..word.size - end.size]
+  } else {
+    none
+  }
+}
+
+// A step such as `M`, `␣` or `12×M`.
+pub spec fn read_step(word: [u8]) -> [Key]? {
+  opaque
+
+  last = try word.last()
+  (before, key) = if without_end(word, "␣") is some(rest) {
+    (rest, space)
+  } else if ' ' < last <= '~' {
+    (word[..word.size - 1], Key(last))
+  } else {
+    return none
+  }
+
+  count = if before.size == 0 { 1 } else { try parsed_int(try without_end(before, "×")) }
+  range_list(0, count).map(_ => key)
+}
+
+pub spec fn Line.read(self, word: [u8]) -> Line {
+  lost = Line { ..self, next: :lost }
+  match @next {
+    :line_number => {
+      number = parsed_int(without_end(word, ":") else word) else return lost
+      Line { ..self, number, next: :label }
+    }
+    :pass_number => {
+      if @pass < 2 and parsed_int(word) == @pass + 1 {
+        Line { ..self, pass: @pass + 1, next: :label }
+      } else {
+        lost
+      }
+    }
+
+    // The carriage has to be where the row says.
+    :column => if word == signed_decimal(@keys().size + 1) + ":" {
+      Line { ..self, next: :step }
+    } else {
+      lost
+    }
+    :label | :step => {
+      if word == "pass" { return Line { ..self, next: :pass_number } }
+      if word == "col" and @pass > 0 { return Line { ..self, next: :column } }
+      if @next is :label {
+        return if word == "leave" or word == "blank" or word == "nothing" { self } else { lost }
+      }
+
+      keys = read_step(word) else return lost
+      @pressing(keys)
+    }
+    :lost => lost
+  }
+}
+
+spec fn lines_after(words: [List<u8>]) -> [Line] {
+  word = words.last() else return []
+  lines = lines_after(words[..words.size - 1])
+  if word == "Line" { return lines + [new_line()] }
+  line = lines.last() else return [Line { ..new_line(), next: :lost }]
+  lines[..lines.size - 1] + [line.read(word)]
+}
+
+// The lines that are typed, from the top, by following some instructions word by word.
+pub spec fn follow(text: [u8]) -> [Line] {
+  opaque
+
+  lines_after(text.word_list())
+}
