@@ -1,4 +1,6 @@
 // Turns a picture into a grid of pairs, and draws what they'll look like.
+part proofs/portrait
+
 import cores
 import ./contrast { Curve, Gamma, Middle, Tally }
 import ./font { Key }
@@ -207,27 +209,93 @@ pub fn Page.band<E>(
   Portrait { grid, pairs }
 }
 
+// A line of the preview, as rows that each start with a 0 for the PNG. This is its byte at `at`.
+pub spec fn preview_byte(pairs: [Pair], at: Int) -> u8 {
+  opaque
+
+  stride = pairs.size * patch.width + 1
+  (x, y) = (at % stride - 1, at / stride)
+  if not (0 <= x and 0 <= y < patch.height) { return 0 }
+  pair = pairs.get(x / patch.width) else return 0
+  white - pair.ink()[y * patch.width + x % patch.width]
+}
+
+pub spec fn is_drawn(rows: [u8], pairs: [Pair]) -> Bool {
+  rows.size == (pairs.size * patch.width + 1) * patch.height
+    and every at, byte in rows { byte == preview_byte(pairs, at) }
+}
+
 // Draws one line's pairs on rows that each start with a byte for the PNG.
 simd fn draw_line(pairs: [Pair], edit rows: [u8]) {
+  proved require rows.size == (pairs.size * patch.width + 1) * patch.height
+  proved require every byte in rows { byte == 0 }
+  claim is_drawn(rows, pairs)
+
   stride = pairs.size * patch.width + 1
+  prove every at in 0..rows.size { not comes_before(at, stride, 0, 0) } by {
+    column_is_finished(stride, 0, at)
+  }
+
   for column, pair in pairs {
+    invariant is_drawn_up_to(rows, pairs, column, 0)
+
     var shades = pair.ink()
     for at in 0..patch.area { shades[at] = white - shades[at] }
+    prove every at in 0..patch.area { shades[at] == white - pair.ink()[at] }
 
     var start = 1 + column * patch.width
     for y in 0..patch.height {
+      invariant start == 1 + column * patch.width + y * stride
+      invariant is_drawn_up_to(rows, pairs, column, y)
+
       rows[start..start + patch.width].copy_from(shades[y * patch.width..(y + 1) * patch.width])
+      prove every at, byte in rows {
+        byte == if comes_before(at, stride, column, y + 1) { preview_byte(pairs, at) } else { 0 }
+      } by {
+        row_of_pair_is_next(pairs, column, y, at)
+      }
+
       start += stride
     }
+
+    prove every at in 0..rows.size {
+      comes_before(at, stride, column, patch.height) == comes_before(at, stride, column + 1, 0)
+    } by {
+      column_is_finished(stride, column, at)
+    }
   }
+
+  prove every at, byte in rows { byte == preview_byte(pairs, at) } by {
+    column_is_finished(stride, pairs.size, at)
+  }
+}
+
+// The rows of some lines of the preview.
+pub spec fn Portrait.preview_up_to(self, lines: Int) -> [u8] {
+  if not (0 < lines <= @grid.lines) { return [] }
+  pairs = @pairs[(lines - 1) * @grid.columns..lines * @grid.columns]
+  size = (@grid.columns * patch.width + 1) * patch.height
+  @preview_up_to(lines - 1) + range_list(0, size).map(at => preview_byte(pairs, at))
 }
 
 // The preview's rows.
 pub fn Portrait.draw(self) -> png.Rows {
+  claim result.bytes == @preview_up_to(@grid.lines)
+
   width = @grid.columns * patch.width
+  size = (width + 1) * patch.height
   png.Rows.drawn(width, @grid.lines * patch.height, (edit rows) => {
     for line in 0..@grid.lines {
-      draw_line(@line(line), edit rows.chunk(line, (width + 1) * patch.height))
+      invariant rows.size == @grid.lines * size
+      invariant rows[..line * size] == @preview_up_to(line)
+      invariant every at in line * size..rows.size { rows[at] == 0 }
+
+      spec before = rows
+      draw_line(@line(line), edit rows.chunk(line, size))
+      prove rows[..line * size] == before[..line * size]
+      prove rows[line * size..(line + 1) * size]
+        == range_list(0, size).map(at => preview_byte(@line(line), at))
+      prove rows[..(line + 1) * size] == rows[..line * size] + rows[line * size..(line + 1) * size]
     }
   })
 }
