@@ -127,6 +127,8 @@ fn add_line(edit text: Text, number: Size, pairs: [Pair]) {
 }
 
 pub fn heading(grid: Grid) -> Text {
+  claim not result.bytes.has('L')  // So no part of it can be taken for a line.
+
   wide = grid.columns.with_noun("column", "columns")
   tall = grid.lines.with_noun("line", "lines")
   "A typewriter portrait, {wide} wide and {tall} tall\n\n{how_to_type}\n"
@@ -140,7 +142,7 @@ pub fn write(band: Portrait, first_line: Size) -> Text {
   claim result.starts_with("\nLine ")
 
   var text = ""
-  proof typing.nothing_is_typed()
+  proof typing.nothing_is_typed(text)
   for at in 0..band.grid.lines {
     invariant follow(text).size == at
     invariant every k, line in follow(text) { has_struck(line, first_line + k + 1, band.line(k)) }

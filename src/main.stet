@@ -9,12 +9,12 @@ import ./font { Key }
 import ./instructions
 import ./keyboard
 import ./palette { Palette }
-import ./patch
 import ./pgm
 import ./picture { Picture }
 import ./png
 import ./portrait { Columns, Grid, Lines, Page }
 import ./sample
+import ./sheet { Band, Sheet, are_right }
 
 // Prints instructions for typing a pet's portrait, and saves a preview of it.
 data Options {
@@ -134,9 +134,6 @@ fn RawFile.part(self, from: Size, to: Size) -> List<u8> {
   }
 }
 
-// What a few lines of the portrait add to the preview and to the instructions.
-type Band { rows: png.Rows, text: Text }
-
 // Where the preview goes. A device, such as /dev/null, can only be given all of it at once.
 type Target = file(file_changes.Writer) | device(List<u8>)
 
@@ -160,7 +157,13 @@ fn Target.add(edit self, bytes: [u8]) {
   }
 }
 
-type Output { target: Target, encoder: png.Encoder, texts: List<Text> }
+// Whether these are the right instructions for the last preview that was encoded.
+spec fn go_with_preview(texts: [Text], keys: [Key], paper: Grid) -> Bool {
+  last png.Encoder.finish(preview) returned _
+    and are_right(sheet.joined(texts), preview, keys, paper)
+}
+
+type Output { target: Target, sheet: Sheet }
 
 // Works out the bands on all cores, and writes each to the preview while the later ones are made.
 // Returns the instructions too, in parts.
@@ -170,29 +173,21 @@ fn fill<E: Copy>(
   palette: Palette,
   read_part: concurrent fn(Size, Size) -> List<u8> fails E,
 ) -> (Target, List<Text>) {
-  claim before instructions.write(written, _) {
-    every pair in written.pairs { palette.pairs.has(pair) }
-  }
+  claim if succeeds { go_with_preview(result.1, palette.keys, page.grid) }
 
-  (encoder, start) =
-    png.Encoder.start(page.grid.columns * patch.width, page.grid.lines * patch.height)
+  (empty, start) = Sheet.start(page.grid)
   target.add(start)
   var output = cores.fold(
     page.bands(),
     :in_order,
-    Output { target, encoder, texts: [instructions.heading(page.grid)] },
-    first_line => {
-      typed = page.band(first_line, palette, read_part)
-      Band { rows: typed.draw(), text: instructions.write(typed, first_line) }
-    },
-    (edit so_far, take band) => {
-      so_far.encoder.add(band.rows, piece => so_far.target.add(piece))
-      so_far.texts.push(take band.text)
-    },
+    Output { target, sheet: empty },
+    first_line => Band(page, first_line, palette, read_part),
+    (edit so_far, take band) => so_far.sheet.add(band, piece => so_far.target.add(piece)),
   )
 
-  output.target.add(output.encoder.finish())
-  (take output.target, take output.texts)
+  (end, texts) = output.sheet.finish(proof_only(palette.keys))
+  output.target.add(end)
+  (take output.target, texts)
 }
 
 // Saves the preview, and returns the instructions.

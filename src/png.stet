@@ -25,6 +25,10 @@ pub type Encoder {
   left_in_block: Size = 0,
   block_crc: u32 = 0,
   sums: adler.Sums = adler.sums_of([]),
+
+  // For proofs: the picture's size, and all the rows that have been added.
+  pub readonly size: ProofOnly<(Size, Size)>,
+  pub readonly rows: ProofOnly<List<u8>> = proof_only([]),
 }
 
 fn add_chunk(edit file: List<u8>, kind: Str, body: [u8]) {
@@ -45,6 +49,7 @@ fn header(width: Size, height: Size) -> List<u8> {
 // Returns the start of the file too.
 pub fn Encoder.start(width: Size, height: Size) -> (Encoder, List<u8>) {
   require width <= max_side, height <= max_side
+  claim result.0.size == (width, height) and result.0.rows.size == 0
 
   var file = List<u8>()
   file.extend(signature)
@@ -52,7 +57,7 @@ pub fn Encoder.start(width: Size, height: Size) -> (Encoder, List<u8>) {
 
   // A reader joins the IDAT chunks into one zlib stream.
   add_chunk(edit file, "IDAT", zlib_header)
-  (Encoder { left_in_picture: (width + 1) * height }, file)
+  (Encoder { left_in_picture: (width + 1) * height, size: proof_only((width, height)) }, file)
 }
 
 // Each stored block of the stream has a chunk of its own. Returns what comes before its bytes.
@@ -72,7 +77,9 @@ fn Encoder.start_block(edit self) -> List<u8> {
 // Adds the next rows, and passes their part of the file to `write`.
 pub fn Encoder.add<E>(edit self, rows: Rows, write: fn([u8]) fails E) {
   require rows.bytes.size <= @left_in_picture
+  claim @size == old @size and @rows == old @rows + rows.bytes
 
+  @rows = proof_only(@rows + rows.bytes)
   @sums = @sums.then(rows.sums)
   var rest = rows.bytes[..]
   while not rest.is_empty() {

@@ -49,7 +49,7 @@ spec fn start_at(scaled: [Strip], line: Int) -> Bool {
 }
 
 // The page is worked out in bands of four lines, which are just five strips.
-const band_lines = 4
+pub const band_lines = 4
 const band_strips = band_lines * patch.height / strip_height
 
 // Where strips aren't kept, the sample of shades comes from one in this many.
@@ -97,6 +97,9 @@ fn scale_strip<E>(
 
 // The first line of each band.
 pub fn Page.bands(self) -> List<Size> {
+  claim result.size == (@grid.lines + band_lines - 1) / band_lines
+  claim every number, first_line in result { first_line == number * band_lines }
+
   List.filled_by(@grid.lines.ceil_div(band_lines), number => number * band_lines)
 }
 
@@ -189,7 +192,8 @@ pub fn Page.band<E>(
   read_part: fn(Size, Size) -> List<u8> fails E,
 ) -> Portrait {
   claim if succeeds {
-    result.grid.columns == @grid.columns and first_line + result.grid.lines <= @grid.lines
+    result.grid.columns == @grid.columns
+      and result.grid.lines == min(@grid.lines - first_line, band_lines)
   }
 
   claim if succeeds {

@@ -5,6 +5,7 @@
 part proofs/typing
 
 import ./font { Key, space }
+import ./patch
 
 // What the typist expects next. After a word that makes no sense there, they're lost for good.
 pub spec type Next = line_number | label | pass_number | column | step | lost
@@ -95,7 +96,7 @@ spec fn lines_after(words: [List<u8>]) -> [Line] {
   word = words.last() else return []
   lines = lines_after(words[..words.size - 1])
   if word == "Line" { return lines + [new_line()] }
-  line = lines.last() else return [Line { ..new_line(), next: :lost }]
+  line = lines.last() else return []  // What comes before the first line is the heading.
   lines[..lines.size - 1] + [line.read(word)]
 }
 
@@ -104,4 +105,40 @@ pub spec fn follow(text: [u8]) -> [Line] {
   opaque
 
   lines_after(text.word_list())
+}
+
+// Whether a line is understood, has the right number, and needs only these columns and keys.
+pub spec fn Line.can_be_typed(self, number: Int, columns: Int, keys: [Key]) -> Bool {
+  @is_understood()
+    and @number == number
+    and @first.size <= columns
+    and @second.size <= columns
+    and (every key in @first { keys.has(key) })
+    and (every key in @second { keys.has(key) })
+}
+
+// The share of the light, out of 255, that a pass lets through at one pixel of its line.
+pub spec fn light(keys: [Key], x: Int, y: Int) -> Int {
+  claim 0 <= result <= 255
+
+  key = keys.get(x / patch.width) else space
+  255 - (font.shape(key).get(y * patch.width + x % patch.width) else 0)
+}
+
+// What a typed line looks like, as a PNG stores it: each row is a 0 and then its pixels.
+pub spec fn Line.rows(self, columns: Int) -> [u8] {
+  opaque
+
+  range_list(0, (columns * patch.width + 1) * patch.height).map(at => @byte(columns, at))
+}
+
+pub spec fn Line.byte(self, columns: Int, at: Int) -> u8 {
+  stride = max(columns, 0) * patch.width + 1
+  (x, y) = (at % stride - 1, at / stride)
+  if x < 0 { 0 } else { u8(light(@first, x, y) * light(@second, x, y) / 255) }
+}
+
+// The same for a whole page.
+pub spec fn paper(lines: [Line], columns: Int) -> [u8] {
+  lines.flat_map(line => line.rows(columns))
 }

@@ -47,7 +47,28 @@ proof fn one_word(gap: [u8], word: [u8]) {
   prove word.word_start(0) == 0 and word.word_end(1) == word.size
 }
 
-pub proof fn nothing_is_typed() { claim follow([]).size == 0 }
+proof fn no_word_starts_line(words: [List<u8>]) {
+  require every word in words { word != "Line" }
+  claim lines_after(words).size == 0
+}
+
+proof fn no_word_has(text: [u8], byte: u8) {
+  require not text.has(byte)
+  decreases text.size
+  claim every word in text.word_list() { not word.has(byte) }
+
+  start = text.word_start(0)
+  if start < text.size { no_word_has(text[text.word_end(start + 1)..], byte) }
+}
+
+pub proof fn nothing_is_typed(text: [u8]) {
+  require not text.has('L')
+  claim follow(text).size == 0
+
+  no_word_has(text, 'L')
+  prove "Line".bytes.has('L')
+  no_word_starts_line(text.word_list())
+}
 
 // The line that the typist is on at the end of some text.
 pub spec fn current(text: [u8]) -> Line {
