@@ -39,6 +39,8 @@ fn Options.preview_path(self) -> Path {
   if @preview is some(file) { file.path() } else { "preview.png" }
 }
 
+fn Options.paper(self) -> Grid { Grid { columns: @columns, lines: @lines } }
+
 // Each holds the message for the user.
 type Failure = bad_input(Text) | write_failed(Text)
 
@@ -58,6 +60,16 @@ spec fn can_press(options: Options, key: Key) -> Bool {
   key == font.space or (is_listed and not mentions(options.without, key))
 }
 
+// This depends only on which keys can be pressed, and not on how they were listed (rule 6).
+spec fn working_keys(options: Options) -> [Key] {
+  claim every key: Key { result.has(key) == can_press(options, key) }
+  claim keyboard.are_in_order(result)
+
+  all = range_list(0, 95).map(at => Key(font.space + at))
+  prove every key: Key { all[key - font.space] == key }
+  all.filter(key => can_press(options, key))
+}
+
 fn joined(lists: [cli.AnyText]) -> Text {
   claim every key: Key { result.bytes.has(key) == mentions(lists, key) }
 
@@ -69,6 +81,8 @@ fn choose_keys(options: Options) -> List<Key> {
     every key: Key { result.has(key) == can_press(options, key) }
   }
 
+  claim if succeeds { result == working_keys(options) }
+
   listed = if options.keys.is_empty() { keyboard.usual_keys } else { joined(options.keys) }
   for key in keyboard.shapeless_keys(listed) {
     print_message("there's no letter shape for {key}, so it won't be used")
@@ -79,6 +93,7 @@ fn choose_keys(options: Options) -> List<Key> {
     fail Failure.bad_input("there are no keys left to type with")
   }
 
+  proof same_members_sorted(keys, working_keys(options), (a, b) => a < b)
   keys
 }
 
@@ -197,6 +212,8 @@ fn save_portrait<E: Copy>(
   preview: Path,
   read_part: concurrent fn(Size, Size) -> List<u8> fails E,
 ) -> List<Text> {
+  claim if succeeds { go_with_preview(result, palette.keys, page.grid) }
+
   var texts = List<Text>()
   file_changes.save_by_writer(preview, (edit writer) => {
     (:file(filled), written) =
@@ -219,8 +236,9 @@ fn type_picture<E: Copy>(
   height: Size,
   read_part: concurrent fn(Size, Size) -> List<u8> fails E,
 ) -> List<Text> {
-  paper = Grid { columns: options.columns, lines: options.lines }
-  page = Page(width, height, paper, options.gamma, palette.black(), read_part)
+  claim if succeeds { go_with_preview(result, palette.keys, options.paper()) }
+
+  page = Page(width, height, options.paper(), options.gamma, palette.black(), read_part)
   save_portrait(page, palette, options.preview_path(), read_part) catch io.Error(e) {
     fail Failure.write_failed("can't save the preview: {e}")
   }
@@ -244,10 +262,18 @@ fn type_from_file(options: Options, palette: Palette, path: Path) -> List<Text> 
 
 // Saves the preview, and returns the instructions.
 fn type_portrait(options: Options, palette: Palette) -> List<Text> {
+  claim if succeeds { go_with_preview(result, palette.keys, options.paper()) }
+
   file = options.picture else return type_in_memory(options, palette, sample.pet())
   type_from_file(options, palette, file.path()) catch ReadWhole(_) {
     type_in_memory(options, palette, read_picture(file.path(), options.preview_path()))
   }
+}
+
+fn print(texts: [Text]) {
+  claim if succeeds { io.printed() == sheet.joined(texts) }
+
+  io.with_stdout(add => for text in texts { add(text) })
 }
 
 fn run(options: Options) {
@@ -260,11 +286,17 @@ fn run(options: Options) {
     options.picture is none or io.is_same_file(_, saved) returned false
   }
 
-  // The instructions are only written for a portrait that the owner's machine can type.
-  claim before instructions.write(written, _) {
-    every pair in written.pairs {
-      can_press(options, pair.first) and can_press(options, pair.second)
-    }
+  // Rules 2, 3 and 4: following all that's printed gives the preview, and needs only the owner's
+  // keys and paper.
+  claim if succeeds {
+    io.printed() is some(text)
+      and last png.Encoder.finish(preview) returned _
+      and are_right(text, preview, working_keys(options), options.paper())
+  }
+
+  // They're the same instructions if the printing then fails.
+  claim before print(texts) {
+    go_with_preview(texts, working_keys(options), options.paper())
   }
 
   keys = choose_keys(options)
@@ -274,7 +306,7 @@ fn run(options: Options) {
     type_portrait(options, Palette(keys))
   }
 
-  io.with_stdout(add => for text in texts { add(text) }) catch e {
+  print(texts) catch e {
     fail Failure.write_failed("the instructions are incomplete: {e}")
   }
 }
