@@ -276,15 +276,37 @@ fn print(texts: [Text]) {
   io.with_stdout(add => for text in texts { add(text) })
 }
 
-fn run(options: Options) {
-  // If there's a picture, the preview is only saved to a path that was found not to be its file.
-  claim before io.save(saved, _) {
-    options.picture is none or io.is_same_file(_, saved) returned false
-  }
+spec fn is_picture(options: Options, path: Path) -> Bool {
+  options.picture is some(file) and path == file.path()
+}
 
-  claim before file_changes.save_by_writer(saved, _, _) {
-    options.picture is none or io.is_same_file(_, saved) returned false
-  }
+spec fn is_safe_to_save(options: Options, path: Path) -> Bool {
+  path == options.preview_path()
+    and (options.picture is none
+      or (last io.is_same_file(first, second) returned false
+        and is_picture(options, first)
+        and second == path))
+}
+
+fn run(options: Options) {
+  // Rule 5: the only file that's written is the preview, once it's been found not to be the
+  // picture.
+  claim before io.save(saved, _) { is_safe_to_save(options, saved) }
+  claim before file_changes.save_by_writer(saved, _, _) { is_safe_to_save(options, saved) }
+  claim never uses files except [
+    files.read,
+    io.save,
+    file_changes.save_by_writer,
+    file_changes.Writer.add,
+    file_changes.Writer.flush,
+  ]
+
+  // The picture is read by the same path that was checked.
+  claim before io.read(path, _) { is_picture(options, path) }
+  claim before io.open(path) { is_picture(options, path) }
+
+  // No instructions are printed unless the preview has been saved.
+  claim before print(_) { file_changes.save_by_writer returned _ or io.save returned _ }
 
   // Rules 2, 3 and 4: following all that's printed gives the preview, and needs only the owner's
   // keys and paper.
