@@ -1,5 +1,6 @@
 // These tests run the real main on a simulated machine.
 import shlex
+import sim
 import system { FakeDisk }
 import server/scenarios { CommandResult, read_file, read_file_bytes, run_command, start_command }
 import ./plain
@@ -94,6 +95,73 @@ test "no part is read of a picture that has changed"
   edited = io.open_to_write("raw.pgm")
   edited.resize(each(raw.size - 1, raw.size + 1))
   expect source.part(0, 2) fails ReadWhole {}
+}
+
+// All that a run leaves behind.
+data Outcome { printed: CommandResult, preview: List<u8>?, files: List<Text> }
+
+fn file_names() -> List<Text> {
+  scenarios.main_host().edit_disk(disk => disk.files.keys().sorted())
+}
+
+fn start_over(picture: Str) {
+  scenarios.write_file("changing.pgm", picture)
+  scenarios.write_file("preview.png", "the old preview")
+  scenarios.wait(1s)  // A change is seen by its time, if it keeps the size.
+}
+
+fn type_changing_picture() -> Outcome {
+  printed = run_command("changing.pgm --keys M. --columns 1")
+  Outcome { printed, preview: read_file_bytes("preview.png"), files: file_names() }
+}
+
+// Five lines that are dark at the top, or at the bottom, so that a mixture is like neither.
+fn two_tones(width: Int, top: Str, bottom: Str) -> Text {
+  half = width * width * 25 / 6
+  "P5 {width} {2 * half / width} 255\n{top.repeat(half)}{bottom.repeat(half)}"
+}
+
+test "a picture that's rewritten at any point gives one picture's portrait, or is refused"
+    with scenarios {
+  set_time_limit(120s)
+
+  // The narrow picture is enlarged, so it's still being read while its preview is written.
+  width = each(6, 12)
+  (before, flipped) = (two_tones(width, "!", "~"), two_tones(width, "~", "!"))
+  (after, exit_code) = each((flipped, 0), (raw, 0), (flipped[..flipped.size - 1], 2), ("", 2))
+  with_tool(() => {
+    start_over(before)
+    old_outcome = type_changing_picture()
+    start_over(after)
+    new_outcome = type_changing_picture()
+    expect new_outcome.printed.exit_code == exit_code and new_outcome != old_outcome
+    expect (new_outcome.preview == "the old preview".bytes) == (exit_code != 0)
+
+    // Rewrites the picture before each file operation in turn.
+    var is_too_late = false, dropped_a_preview = false, operation = 1
+    loop {
+      start_over(before)
+      (outcome, files_then) = sim.pause_at_file_operation(
+        operation,
+        1m,
+        type_changing_picture,
+        _ => {
+          scenarios.write_file("changing.pgm", after)
+          file_names()
+        },
+      )
+
+      files = files_then else break
+      is_writing_preview = files != old_outcome.files
+      if outcome != new_outcome { is_too_late = true }
+      expect outcome == if is_too_late { old_outcome } else { new_outcome }
+      if is_writing_preview and not is_too_late { dropped_a_preview = true }
+      operation += 1
+    }
+
+    // The old picture stands only once its last row has been read.
+    expect is_too_late and dropped_a_preview == (width == 6)
+  })
 }
 
 test "whatever fails, the preview is the old one or the whole new one" with scenarios {
