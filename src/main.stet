@@ -189,6 +189,7 @@ fn fill<E: Copy>(
   read_part: concurrent fn(Size, Size) -> List<u8> fails E,
 ) -> (Target, List<Text>) {
   claim if succeeds { go_with_preview(result.1, palette.keys, page.grid) }
+  claim before Band.new(_, _, used, _) { used.keys == palette.keys }
 
   (empty, start) = Sheet.start(page.grid)
   target.add(start)
@@ -307,6 +308,9 @@ fn run(options: Options) {
 
   // No instructions are printed unless the preview has been saved.
   claim before print(_) { file_changes.save_by_writer returned _ or io.save returned _ }
+
+  // Rule 1 is proved for a palette's keys, and those are all of the owner's.
+  claim before fill(_, _, used, _) { used.keys == working_keys(options) }
 
   // Rules 2, 3 and 4: following all that's printed gives the preview, and needs only the owner's
   // keys and paper.
