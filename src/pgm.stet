@@ -98,6 +98,9 @@ pub data Raw { width: Size, height: Size, start: Size }
 // Tells from a file's first bytes and its size whether it's raw, as nearly every photo is. If it
 // isn't, or if those bytes don't have the whole header, it's left to `decode`.
 pub fn as_raw(first_bytes: [u8], file_size: Size) -> Raw? {
+  // A file that's cut short, or that goes on after its pixels, is never read in parts.
+  claim if result is some(raw) { raw.start + raw.width * raw.height == file_size }
+
   var reader = Reader { bytes: first_bytes, at: 0 }
   Header { is_binary, width, height, file_white } = reader.header() catch _ { return none }
   if not is_binary or file_white != white { return none }
