@@ -22,6 +22,9 @@ pub data Grid { columns: Columns, lines: Lines }
 pub data Portrait { grid: Grid, pairs: List<Pair> } where pairs.size == grid.columns * grid.lines
 
 pub fn Portrait.line(self, line: Size) -> [Pair] {
+  require line < @grid.lines
+  claim never panics
+
   @pairs[line * @grid.columns..(line + 1) * @grid.columns]
 }
 
