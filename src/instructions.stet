@@ -38,7 +38,7 @@ fn add_step(edit text: Text, run: Run) {
 
 // Starts a row of steps. The first row of a pass comes after its name, and the others line up.
 fn add_column(edit text: Text, column: Int) {
-  proved require current(text).is_understood() and current(text).pass > 0
+  proved require current(text).next is :label | :step and current(text).pass > 0
   proved require column == current(text).keys().size + 1
   claim (old text).bytes.is_prefix_of(text.bytes)
   claim is_same_line(old text, text) and current(text) == Line { ..current(old text), next: :step }
@@ -79,7 +79,8 @@ fn add_pass(edit text: Text, pass: Int, runs: [Run]) {
   var column = 1
   for at, run in runs {
     invariant is_same_line(before, text) and has_typed(current(before), current(text), runs[..at])
-    invariant current(text).next == if at == 0 { :label } else { :step }
+    invariant current(text).next
+      == if runs.is_empty() { :pass } else if at == 0 { :label } else { :step }
     invariant before.bytes.is_prefix_of(text.bytes)
     invariant column == pressed(runs[..at]).size + 1
 

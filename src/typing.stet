@@ -8,7 +8,7 @@ import ./font { Key, space }
 import ./patch
 
 // What the typist expects next. After a word that makes no sense there, they're lost for good.
-pub spec type Next = line_number | label | pass_number | column | step | lost
+pub spec type Next = line_number | label | blank | pass | pass_number | column | step | lost
 
 // The keys that have been pressed on one line, from the left margin, in each of its passes.
 pub spec data Line { number: Int, first: List<Key>, second: List<Key>, pass: Int, next: Next }
@@ -17,7 +17,7 @@ pub spec fn new_line() -> Line {
   Line { number: 0, first: [], second: [], pass: 0, next: :line_number }
 }
 
-pub spec fn Line.is_understood(self) -> Bool { @next is :label | :step }
+pub spec fn Line.is_understood(self) -> Bool { @next is :label | :pass | :step }
 
 // The keys of the pass that's being typed.
 pub spec fn Line.keys(self) -> [Key] {
@@ -64,6 +64,8 @@ pub spec fn Line.read(self, word: [u8]) -> Line {
       number = parsed_int(without_end(word, ":") else word) else return lost
       Line { ..self, number, next: :label }
     }
+    :blank => if word == "blank" { Line { ..self, pass: 2, next: :pass } } else { lost }
+    :pass => if word == "pass" { Line { ..self, next: :pass_number } } else { lost }
     :pass_number => {
       if @pass < 2 and parsed_int(word) == @pass + 1 {
         Line { ..self, pass: @pass + 1, next: :label }
@@ -82,7 +84,8 @@ pub spec fn Line.read(self, word: [u8]) -> Line {
       if word == "pass" { return Line { ..self, next: :pass_number } }
       if word == "col" and @pass > 0 { return Line { ..self, next: :column } }
       if @next is :label {
-        return if word == "leave" or word == "blank" or word == "nothing" { self } else { lost }
+        if word == "leave" and @pass == 0 { return Line { ..self, next: :blank } }
+        return if word == "nothing" and @pass > 0 { Line { ..self, next: :pass } } else { lost }
       }
 
       keys = read_step(word) else return lost

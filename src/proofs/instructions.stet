@@ -33,7 +33,7 @@ proof fn reads_blank_line(text: [u8], number: Int) {
 
   spec numbered = text + "\nLine" + " " + (signed_decimal(number) + ":")
   claim follow(numbered + " " + "leave" + " " + "blank")
-    == follow(text) + [Line { ..typing.new_line(), number, next: :label }]
+    == follow(text) + [Line { ..typing.new_line(), number, pass: 2, next: :pass }]
 
   typing.number_is_word(number)
   typing.line_number_reads_back(number)
