@@ -31,7 +31,6 @@ fn add_step(edit text: Text, run: Run) {
   if run.count > 1 { text.add("{run.count}×") }
   if run.key == space { text.add("␣") } else { text.push(run.key) }
 
-  prove text == before + "  " + typing.step_word(run.key, run.count)
   proof typing.step_reads_back(run.key, run.count)
   proof typing.reads_word(before, "  ", typing.step_word(run.key, run.count))
 }
@@ -54,7 +53,6 @@ fn add_column(edit text: Text, column: Int) {
   gap = if column < 10 { "   " } else if column < 100 { "  " } else { " " }
   text.add("{gap}{column}:")
   prove text == named + gap + (signed_decimal(column) + ":")
-  proof typing.number_is_word(column)
   proof typing.reads_word(named, gap, signed_decimal(column) + ":")
 }
 
@@ -67,12 +65,10 @@ fn add_pass(edit text: Text, pass: Int, runs: [Run]) {
 
   spec before = text
   text.add("\n  pass {pass}")
-  prove text == before + "\n  " + "pass" + " " + signed_decimal(pass)
   proof reads_pass(before, pass)
   spec named = text
   if runs.is_empty() {
     text.add("  nothing")
-    prove text == named + "  " + "nothing"
     proof typing.reads_word(named, "  ", "nothing")
   }
 
@@ -81,14 +77,11 @@ fn add_pass(edit text: Text, pass: Int, runs: [Run]) {
     invariant is_same_line(before, text) and has_typed(current(before), current(text), runs[..at])
     invariant current(text).next
       == if runs.is_empty() { :pass } else if at == 0 { :label } else { :step }
-    invariant before.bytes.is_prefix_of(text.bytes)
     invariant column == pressed(runs[..at]).size + 1
 
     if at % steps_per_row == 0 { add_column(edit text, column) }
     add_step(edit text, run)
     column += run.count
-    prove pressed(runs[..at + 1])
-      == pressed(runs[..at]) + range_list(0, run.count).map(_ => run.key)
   }
 }
 
@@ -143,11 +136,8 @@ pub fn write(band: Portrait, first_line: Size) -> Text {
   claim result.starts_with("\nLine ")
 
   var text = ""
-  proof typing.nothing_is_typed(text)
   for at in 0..band.grid.lines {
     invariant follow(text).size == at
-    invariant every k, line in follow(text) { has_struck(line, first_line + k + 1, band.line(k)) }
-    invariant if at == 0 { text.size == 0 } else { text.starts_with("\nLine ") }
 
     add_line(edit text, first_line + at + 1, band.line(at))
   }

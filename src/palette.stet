@@ -85,15 +85,10 @@ fn all_pairs(keys: [Key]) -> List<Pair> {
 
   var pairs = List<Pair>()
   for at, first in keys {
-    invariant are_in_order(pairs)
     invariant every pair in pairs { at > 0 and pair.second <= pair.first <= keys[at - 1] }
 
-    for k, second in keys[..at + 1] {
+    for second in keys[..at + 1] {
       invariant are_in_order(pairs)
-      invariant every pair in pairs {
-        pair.second <= pair.first <= first
-          and (pair.first < first or (k > 0 and pair.second <= keys[k - 1]))
-      }
 
       pairs.push(Pair { first, second })
     }

@@ -174,14 +174,7 @@ fn choose_pairs(scaled: [Strip], grid: Grid, curve: Curve, palette: Palette) -> 
     invariant are_best(pairs, grid.columns, palette.keys, scaled, curve)
 
     strips.cut_patches(scaled, line, curve, edit patches)
-    for column, wanted in patches {
-      invariant pairs.size == line * grid.columns + column
-      invariant are_best(pairs, grid.columns, palette.keys, scaled, curve)
-
-      prove pairs.size / grid.columns == line and pairs.size % grid.columns == column
-      prove tiles.is_tiling(wanted, strips.patch_at(scaled, curve, line, column))
-      pairs.push(palette.closest(wanted))
-    }
+    for wanted in patches { pairs.push(palette.closest(wanted)) }
   }
 
   pairs
@@ -239,13 +232,7 @@ simd fn draw_line(pairs: [Pair], edit rows: [u8]) {
   claim is_drawn(rows, pairs)
 
   stride = pairs.size * patch.width + 1
-  prove every at in 0..rows.size { not comes_before(at, stride, 0, 0) } by {
-    column_is_finished(stride, 0, at)
-  }
-
   for column, pair in pairs {
-    invariant is_drawn_up_to(rows, pairs, column, 0)
-
     var shades = pair.ink()
     for at in 0..patch.area { shades[at] = white - shades[at] }
     prove every at in 0..patch.area { shades[at] == white - pair.ink()[at] }
@@ -256,24 +243,8 @@ simd fn draw_line(pairs: [Pair], edit rows: [u8]) {
       invariant is_drawn_up_to(rows, pairs, column, y)
 
       rows[start..start + patch.width].copy_from(shades[y * patch.width..(y + 1) * patch.width])
-      prove every at, byte in rows {
-        byte == if comes_before(at, stride, column, y + 1) { preview_byte(pairs, at) } else { 0 }
-      } by {
-        row_of_pair_is_next(pairs, column, y, at)
-      }
-
       start += stride
     }
-
-    prove every at in 0..rows.size {
-      comes_before(at, stride, column, patch.height) == comes_before(at, stride, column + 1, 0)
-    } by {
-      column_is_finished(stride, column, at)
-    }
-  }
-
-  prove every at, byte in rows { byte == preview_byte(pairs, at) } by {
-    column_is_finished(stride, pairs.size, at)
   }
 }
 
@@ -293,16 +264,10 @@ pub fn Portrait.draw(self) -> png.Rows {
   size = (width + 1) * patch.height
   png.Rows.drawn(width, @grid.lines * patch.height, (edit rows) => {
     for line in 0..@grid.lines {
-      invariant rows.size == @grid.lines * size
       invariant rows[..line * size] == @preview_up_to(line)
       invariant every at in line * size..rows.size { rows[at] == 0 }
 
-      spec before = rows
       draw_line(@line(line), edit rows.chunk(line, size))
-      prove rows[..line * size] == before[..line * size]
-      prove rows[line * size..(line + 1) * size]
-        == range_list(0, size).map(at => preview_byte(@line(line), at))
-      prove rows[..(line + 1) * size] == rows[..line * size] + rows[line * size..(line + 1) * size]
     }
   })
 }

@@ -68,13 +68,8 @@ fn range_of(members: [Member]) -> (RowInks, RowInks) {
   claim every member in members { is_between(member.rows, result.0, result.1) }
 
   var lows = members[0].rows, highs = members[0].rows
-  for at, member in members {
-    invariant every k in 0..at { is_between(members[k].rows, lows, highs) }
-
+  for member in members {
     for y in 0..tiles.down {
-      invariant every k in 0..at { is_between(members[k].rows, lows, highs) }
-      invariant every done in 0..y { lows[done] <= member.rows[done] <= highs[done] }
-
       lows[y] = min(lows[y], member.rows[y])
       highs[y] = max(highs[y], member.rows[y])
     }
@@ -115,12 +110,7 @@ inline fn Group.new(similar: [Member], inks: [Inks]) -> Group {
   for lane, member in similar {
     invariant every k in 0..lane { group.has(k, similar[k], inks) }
 
-    for tile in 0..tiles.count {
-      invariant every k in 0..lane { group.has(k, similar[k], inks) }
-      invariant every done in 0..tile { group.inks[done][lane] == inks[member.position][done] }
-
-      group.inks[tile][lane] = inks[member.position][tile]
-    }
+    for tile in 0..tiles.count { group.inks[tile][lane] = inks[member.position][tile] }
 
     group.halves[lane] = half_of(member.rows)
     group.positions[lane] = member.position
@@ -149,14 +139,8 @@ inline fn Index.of_members(members: [Member], inks: [Inks]) -> Index {
 
   var groups = List<Group>(), ranges = List<Ranges>()
   for number in 0..members.size.ceil_div(lanes) {
+    // Each group has one lane of a Ranges.
     invariant groups.size == number and ranges.size == (number + lanes - 1) / lanes
-    invariant every at in 0..min(number * lanes, members.size) {
-      groups[at / lanes].has(at % lanes, members[at], inks)
-    }
-
-    invariant every at in 0..min(number * lanes, members.size) {
-      ranges[at / lanes / lanes].has(at / lanes % lanes, members[at].rows)
-    }
 
     if number % lanes == 0 {
       ranges.push(Ranges {
@@ -167,10 +151,6 @@ inline fn Index.of_members(members: [Member], inks: [Inks]) -> Index {
     }
 
     similar = members[number * lanes..min((number + 1) * lanes, members.size)]
-    prove every at in number * lanes..min((number + 1) * lanes, members.size) {
-      members[at] == similar[at % lanes]
-    }
-
     ranges[number / lanes].add(number % lanes, similar)
     groups.push(Group(similar, inks))
   }
@@ -185,20 +165,14 @@ simd fn Index.new(patches: [Tiled]) -> Index {
   var members =
     List.filled_by(inks.size, at => Member { position: u16(at), rows: row_inks(inks[at]) })
   spec in_order = members
-  prove every at in 0..patches.size {
-    in_order[at].position == at
-      and are_inks_of(inks[at], patches[at])
-      and are_rows_of(in_order[at].rows, patches[at])
-  }
-
   arrange(edit members)
 
   index = Index.of_members(members, inks)
+
+  // Arranging the members lost none of them.
   prove every at in 0..patches.size { index.has_position(patches, at) } by {
-    prove members.has(in_order[at])
     if members.find(in_order[at]) is some(place) {
       prove index.has(place / lanes, place % lanes, in_order[at], inks)
-      prove index.has_patch(patches, place / lanes, place % lanes)
     }
   }
 
@@ -235,10 +209,6 @@ inline fn Ranges.within(self, rows: RowInks, limit: u16) -> u32 {
     invariant every k in 0..lanes { gaps[k] == @gap(k, rows, y) }
 
     for k in 0..lanes {
-      invariant every j in 0..lanes {
-        gaps[j] == @gap(j, rows, if j < k { y + 1 } else { y })
-      }
-
       gaps[k] += max(@lows[y][k].saturating_sub(rows[y]), rows[y].saturating_sub(@highs[y][k]))
     }
   }
@@ -261,13 +231,7 @@ inline fn Group.within(self, inks: Inks, half: HalfInk, limit: u16) -> u32 {
   for tile in 0..tiles.count {
     invariant every k in 0..lanes { shared[k] == @shared(k, inks, tile) }
 
-    for k in 0..lanes {
-      invariant every j in 0..lanes {
-        shared[j] == @shared(j, inks, if j < k { tile + 1 } else { tile })
-      }
-
-      shared[k] += min(@inks[tile][k], inks[tile])
-    }
+    for k in 0..lanes { shared[k] += min(@inks[tile][k], inks[tile]) }
   }
 
   masks.bitmask_x32(k => shared[k] >= (@halves[k] + half).saturating_sub(limit / 2)) & @used
@@ -323,7 +287,6 @@ simd fn Index.closest(self, patches: [Tiled], guesses: Guesses, target: Tiled) -
   inks = tiles.inks(target)
   rows = row_inks(inks)
   half = half_of(rows)
-  prove are_inks_of(inks, target) and are_rows_of(rows, target) and half == half_ink(target)
 
   var best = score(patches, target, guesses[half / (gray_step * patch.area / 2)])
   for number, ranges in @ranges {
@@ -339,7 +302,6 @@ simd fn Index.closest(self, patches: [Tiled], guesses: Guesses, target: Tiled) -
 
     while groups != 0 {
       invariant is_score(patches, target, best)
-      invariant every k in lanes..64 { not has_bit(groups, k) }
       invariant every group in 0..(number + 1) * lanes {
         has_bit(groups, group - number * lanes) or @cannot_beat(patches, target, group, best)
       }

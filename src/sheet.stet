@@ -29,7 +29,6 @@ fn Band.of(typed: Portrait, first_line: Size) -> Band {
 
   (rows, text) = (typed.draw(), instructions.write(typed, first_line))
   proof paper_is_preview(follow(text), typed, first_line, typed.grid.lines)
-  prove follow(text)[..typed.grid.lines] == follow(text)
   Band { first_line, text, rows, typed: proof_only(typed) }
 }
 
@@ -124,8 +123,5 @@ pub fn Sheet.finish(take self, keys: ProofOnly<List<Key>>) -> (List<u8>, List<Te
   heading = instructions.heading(@grid)
   proof typing.nothing_is_typed(heading)
   proof bands_follow(heading, @bands, @grid, keys, @bands.size)
-  prove @bands[..@bands.size] == @bands
-  prove joined([heading] + @texts) == heading.bytes + joined(@texts)
-  prove are_right(joined([heading] + @texts), @encoder, keys, @grid)
   (@encoder.finish(), [heading] + @texts)
 }

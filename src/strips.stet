@@ -78,36 +78,15 @@ spec fn is_cut_up_to(tiled: Tiled, strips: [Strip], line: Int, column: Int, size
   }
 }
 
-proof fn tile_is_in_one_block(strips: [Strip], line: Int, column: Int, y: Int, x: Int, k: Int) {
-  spec top = line * patch.height + y * tiles.side
-
-  require line >= 0, column >= 0, 0 <= y < tiles.down, 0 <= x < tiles.across, 0 <= k < tiles.area
-  require top / strip_height < strips.size, column * 3 + x < strips[top / strip_height].blocks.size
-
-  claim shade_under(strips, line, column, tiles.source((y * 3 + x) * 16 + k))
-    == strips[top / strip_height].blocks[column * 3 + x][top / 4 % 4 * 16 + k]
-
-  at = tiles.source((y * 3 + x) * 16 + k)
-  prove at == (4 * y + k / 4) * 12 + 4 * x + k % 4
-  prove at / 12 == 4 * y + k / 4 and at % 12 == 4 * x + k % 4
-  prove (top + k / 4) / 16 == top / 16 and (top + k / 4) % 16 == top / 4 % 4 * 4 + k / 4
-}
-
 // The shades of each patch in a line. A strip's blocks are stacks of four tiles.
 simd fn cut_line(strips: [Strip], line: Size, edit patches: [Tiled]) {
   claim every column, tiled in patches { is_cut_up_to(tiled, strips, line, column, patch.area) }
 
   for y in 0..tiles.down {
-    invariant every c, tiled in patches { is_cut_up_to(tiled, strips, line, c, 48 * y) }
-
     top = line * patch.height + y * tiles.side
     blocks = strips[top / strip_height].blocks[..patches.size * tiles.across]
     from = top / tiles.side % 4 * tiles.area
     for column in 0..patches.size {
-      invariant every c, tiled in patches {
-        is_cut_up_to(tiled, strips, line, c, if c < column { 48 * y + 48 } else { 48 * y })
-      }
-
       for x in 0..tiles.across {
         invariant every c, tiled in patches {
           is_cut_up_to(tiled, strips, line, c, if c < column { 48 * y + 48 } else { 48 * y })
@@ -117,12 +96,6 @@ simd fn cut_line(strips: [Strip], line: Size, edit patches: [Tiled]) {
 
         to = (y * tiles.across + x) * tiles.area
         tile = blocks[column * tiles.across + x][from..from + tiles.area]
-        prove every at in to..to + tiles.area {
-          tile[at - to] == shade_under(strips, line, column, tiles.source(at))
-        } by {
-          tile_is_in_one_block(strips, line, column, y, x, at - to)
-        }
-
         patches[column][to..to + tiles.area].copy_from(tile)
       }
     }

@@ -34,13 +34,7 @@ pub fn of(pixels: Patch) -> Tiled {
 
   var tiled = blank
   for tile in 0..count {
-    invariant every at in 0..tile * area { tiled[at] == pixels[source(at)] }
-    invariant every at in patch.area..tiled.size { tiled[at] == 0 }
-
     for row in 0..side {
-      invariant every at in 0..tile * area + row * side { tiled[at] == pixels[source(at)] }
-      invariant every at in patch.area..tiled.size { tiled[at] == 0 }
-
       from = (tile / across * side + row) * patch.width + tile % across * side
       tiled.store_le32(tile * area + row * side, pixels.load_le32(from))
     }
@@ -100,10 +94,6 @@ pub inline fn inks(tiled: Tiled) -> Inks {
     }
 
     for k in 0..16 {
-      invariant every done in 0..part {
-        every j in 0..16 { rows[done][j] == row_ink(tiled, 16 * done + j) }
-      }
-
       invariant every j in 0..k { rows[part][j] == row_ink(tiled, 16 * part + j) }
 
       rows[part][k] = add_bytes(tiled.load_le32(64 * part + 4 * k))

@@ -22,8 +22,6 @@ proof fn reads_line_number(text: [u8], number: Int) {
   claim follow(text + "\nLine" + " " + signed_decimal(number))
     == follow(text) + [Line { ..typing.new_line(), number, next: :label }]
 
-  typing.number_is_word(number)
-  typing.line_number_reads_back(number)
   typing.starts_line(text)
   typing.reads_word(text + "\nLine", " ", signed_decimal(number))
 }
@@ -35,7 +33,6 @@ proof fn reads_blank_line(text: [u8], number: Int) {
   claim follow(numbered + " " + "leave" + " " + "blank")
     == follow(text) + [Line { ..typing.new_line(), number, pass: 2, next: :pass }]
 
-  typing.number_is_word(number)
   typing.line_number_reads_back(number)
   typing.starts_line(text)
   typing.reads_word(text + "\nLine", " ", signed_decimal(number) + ":")

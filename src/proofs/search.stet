@@ -142,12 +142,6 @@ proof fn gap_is_what_is_not_shared(
   if size > 0 { gap_is_what_is_not_shared(group, lane, a, b, inks, size - 1) }
 }
 
-proof fn half_is_at_most_half(tiled: Tiled) {
-  claim 2 * half_ink(tiled) <= max(ink_up_to(tiled, tiles.count), 0) by {
-    unfold ink_up_to(tiled, tiles.count) 16
-  }
-}
-
 proof fn skipped_candidate_is_farther(
   group: Group,
   lane: Int,
@@ -166,8 +160,6 @@ proof fn skipped_candidate_is_farther(
   if group.has_patch(patches, lane) {
     candidate = patches[group.positions[lane]]
     gap_is_what_is_not_shared(group, lane, candidate, target, inks, tiles.count)
-    half_is_at_most_half(candidate)
-    half_is_at_most_half(target)
     tiles.totals_are_no_farther(candidate, target)
   }
 }
@@ -181,9 +173,7 @@ proof fn gap_is_no_farther(
   size: Int,
 ) {
   require ranges.has_patch(lane, a), are_rows_of(rows, b), 0 <= size <= tiles.down
-  claim ranges.gap(lane, rows, size) <= tiles.ink_gap(a, b, 3 * size) by {
-    unfold tiles.ink_gap(a, b, 3 * size) 3
-  }
+  claim ranges.gap(lane, rows, size) <= tiles.ink_gap(a, b, 3 * size)
 
   if size > 0 { gap_is_no_farther(ranges, lane, a, b, rows, size - 1) }
 }
@@ -204,7 +194,6 @@ proof fn skipped_group_is_farther(
   }
 
   group = number * lanes + k
-  prove group / lanes == number and group % lanes == k
   prove every lane in 0..lanes {
     if index.has_patch(patches, group, lane) {
       index.ranges[number].gap(k, rows, tiles.down)
@@ -225,7 +214,5 @@ proof fn least_score_wins(index: Index, patches: [Tiled], target: Tiled, best: I
 
   claim is_first_closest(patches, target, best % 65_536)
 
-  prove every at in 0..patches.size { at < 65_536 and best <= score_of(patches, target, at) } by {
-    prove index.has_position(patches, at)
-  }
+  prove every at in 0..patches.size { at < 65_536 and best <= score_of(patches, target, at) }
 }

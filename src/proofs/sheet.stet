@@ -1,20 +1,5 @@
 part of sheet
 
-proof fn pixel_is_preview(line: typing.Line, number: Int, pairs: [palette.Pair], at: Int) {
-  require has_struck(line, number, pairs), 0 <= at < (pairs.size * 12 + 1) * 20
-  claim line.byte(pairs.size, at) == portrait.preview_byte(pairs, at)
-
-  stride = pairs.size * 12 + 1
-  (x, y) = (at % stride - 1, at / stride)
-  prove 0 <= y < 20 and x < pairs.size * 12
-  if x >= 0 {
-    (pair, pixel) = (pairs[x / 12], y * 12 + x % 12)
-    (a, b) = (255 - Int(font.shape(pair.first)[pixel]), 255 - Int(font.shape(pair.second)[pixel]))
-    prove 255 - pair.ink()[pixel] == a * b / 255
-    prove typing.light(line.first, x, y) * typing.light(line.second, x, y) == a * b
-  }
-}
-
 proof fn paper_is_preview(lines: [typing.Line], typed: Portrait, first_line: Int, count: Int) {
   require lines.size == typed.grid.lines, 0 <= count <= lines.size
   require every at, line in lines { has_struck(line, first_line + at + 1, typed.line(at)) }
@@ -25,13 +10,7 @@ proof fn paper_is_preview(lines: [typing.Line], typed: Portrait, first_line: Int
     (line, columns) = (lines[count - 1], typed.grid.columns)
     pairs = typed.pairs[(count - 1) * columns..count * columns]
     size = (columns * 12 + 1) * 20
-    prove pairs.size == columns and has_struck(line, first_line + count, pairs)
-    prove every at in 0..size { line.byte(columns, at) == portrait.preview_byte(pairs, at) } by {
-      pixel_is_preview(line, first_line + count, pairs, at)
-    }
-
     prove line.rows(columns) == range_list(0, size).map(at => portrait.preview_byte(pairs, at))
-    prove lines[..count] == lines[..count - 1] + [line]
   }
 }
 
@@ -47,15 +26,7 @@ proof fn band_follows(before: [u8], text: [u8], typed: Portrait, first_line: Int
     == typing.paper(follow(before), columns) + typing.paper(follow(text), columns)
 
   typing.parts_join(before, text)
-  prove every at, line in follow(text) {
-    line.can_be_typed(first_line + at + 1, columns, keys)
-  } by {
-    pairs = typed.pairs[at * columns..(at + 1) * columns]
-    prove pairs.size == columns and has_struck(line, first_line + at + 1, pairs)
-    prove every column in 0..columns { is_typable(pairs[column], keys) }
-    prove every column, key in line.first { is_typable(pairs[column], keys) and keys.has(key) }
-    prove every column, key in line.second { is_typable(pairs[column], keys) and keys.has(key) }
-  }
+  prove every at, line in follow(text) { line.can_be_typed(first_line + at + 1, columns, keys) }
 }
 
 proof fn bands_follow(heading: [u8], bands: [Band], grid: Grid, keys: [Key], count: Int) {
@@ -71,11 +42,8 @@ proof fn bands_follow(heading: [u8], bands: [Band], grid: Grid, keys: [Key], cou
     bands_follow(heading, bands, grid, keys, count - 1)
     (last, earlier) = (bands[count - 1], bands[..count - 1])
     before = heading + earlier.flat_map(band => band.text.bytes)
-    prove bands[..count] == earlier + [last] and text == before + last.text.bytes
     prove last.is_part(grid, keys, (count - 1) * band_lines)
     band_follows(before, last.text, last.typed, last.first_line, keys)
     typing.parts_join(before, last.text)
-  } else {
-    prove text == heading
   }
 }

@@ -12,14 +12,6 @@ proof fn row_agrees(a: Tiled, b: Tiled, a_pixels: Patch, b_pixels: Patch, tile: 
   spec from = tile / 3 * 48 + row * 12 + tile % 3 * 4
   claim difference_up_to(a, b, at + side) - difference_up_to(a, b, at)
     == row_difference(a_pixels, b_pixels, from)
-
-  prove source(at) == from and source(at + 1) == from + 1
-  prove source(at + 2) == from + 2 and source(at + 3) == from + 3
-  prove difference_up_to(a, b, at + side) - difference_up_to(a, b, at)
-      == row_difference(a_pixels, b_pixels, from) by {
-    unfold difference_up_to(a, b, at + side) 4
-    unfold patch.difference_up_to(a_pixels, b_pixels, from + side) 4
-  }
 }
 
 proof fn tile_agrees(a: Tiled, b: Tiled, a_pixels: Patch, b_pixels: Patch, y: Int, x: Int) {
@@ -60,9 +52,7 @@ proof fn spare_tile_adds_nothing(a: Tiled, b: Tiled, size: Int) {
 proof fn row_total_is_no_farther(a: Tiled, b: Tiled, row: Int) {
   require 0 <= row < 64
   claim (row_ink(a, row) - row_ink(b, row)).abs()
-      <= difference_up_to(a, b, 4 * row + 4) - difference_up_to(a, b, 4 * row) by {
-    unfold difference_up_to(a, b, 4 * row + 4) 4
-  }
+    <= difference_up_to(a, b, 4 * row + 4) - difference_up_to(a, b, 4 * row)
 }
 
 proof fn tile_total_is_no_farther(a: Tiled, b: Tiled, tile: Int) {
@@ -70,10 +60,13 @@ proof fn tile_total_is_no_farther(a: Tiled, b: Tiled, tile: Int) {
   claim (ink_in(a, tile) - ink_in(b, tile)).abs()
     <= difference_up_to(a, b, area * tile + area) - difference_up_to(a, b, area * tile)
 
-  row_total_is_no_farther(a, b, 4 * tile)
-  row_total_is_no_farther(a, b, 4 * tile + 1)
-  row_total_is_no_farther(a, b, 4 * tile + 2)
-  row_total_is_no_farther(a, b, 4 * tile + 3)
+  // It's so of each of the tile's four rows.
+  prove every row in 4 * tile..4 * tile + 4 {
+    (row_ink(a, row) - row_ink(b, row)).abs()
+      <= difference_up_to(a, b, 4 * row + 4) - difference_up_to(a, b, 4 * row)
+  } by {
+    row_total_is_no_farther(a, b, row)
+  }
 }
 
 proof fn first_totals_are_no_farther(a: Tiled, b: Tiled, size: Int) {
