@@ -308,6 +308,7 @@ fn run(options: Options) {
 
   // No instructions are printed unless the preview has been saved.
   claim before print(_) { file_changes.save_by_writer returned _ or io.save returned _ }
+  claim never uses Stdout except [print]
 
   // Rule 1 is proved for a palette's keys, and those are all of the owner's.
   claim before fill(_, _, used, _) { used.keys == working_keys(options) }
