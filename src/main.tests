@@ -125,10 +125,11 @@ test "a picture that's rewritten at any point gives one picture's portrait, or i
     with scenarios {
   set_time_limit(120s)
 
-  // The narrow picture is enlarged, so it's still being read while its preview is written.
-  width = each(6, 12)
-  (before, flipped) = (two_tones(width, "!", "~"), two_tones(width, "~", "!"))
-  (after, exit_code) = each((flipped, 0), (raw, 0), (flipped[..flipped.size - 1], 2), ("", 2))
+  // The narrow picture is enlarged, so it's still being read while its preview is written. One that
+  // has anything after its pixels is read whole.
+  (width, end) = each((6, ""), (12, ""), (12, "\n"))
+  (before, flipped) = (two_tones(width, "!", "~") + end, two_tones(width, "~", "!"))
+  (after, exit_code) = each((flipped + end, 0), (raw, 0), (flipped[..flipped.size - 1], 2), ("", 2))
   with_tool(() => {
     start_over(before)
     old_outcome = type_changing_picture()
