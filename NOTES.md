@@ -13,7 +13,8 @@ None.
 6. Giving my keys in several lists gives the same instructions and preview as giving them in one.
 
 ## Other rules
-- Every machine has a space bar, listed or not, and can return its carriage without feeding the paper.
+- Every machine has a space bar, listed or not, and can return its carriage without feeding the
+  paper.
 - The usual keys, which README.md lists, are assumed only if there's no `--keys` at all. An empty
   list adds nothing and undoes nothing, so `--keys ''` alone leaves just the space bar.
 - A patch is compared with each pair's ink after blurring. Against sharp letters, a sum of absolute
@@ -31,6 +32,7 @@ None.
 - A listed key with no built-in shape, such as ½, isn't used. It's named in one warning, however
   often it's listed. If no key but the space bar is left, the run is refused.
 - Both forms of PGM are read (P2 and P5), at up to 16 bits. A file with several pictures is refused.
-- If the picture is rewritten while it's being read, it's read again from the start.
+- If the picture is rewritten while it's being read, it's read again from the start. A rewrite is
+  seen by the file's size and time, so one that changes neither is missed.
 - An existing preview is replaced. If it can't be saved, no instructions are printed.
 - The paper's size is limited only by what a PNG can hold, and by memory.
