@@ -47,6 +47,10 @@ test "a binary picture that's cut anywhere is refused" {
   expect decode(whole[..each(0..whole.size)]) fails _
 }
 
+test "a plain picture that's cut inside its last number is refused" {
+  expect decode(each("P2 2 1 255 100 25", "P2 2 1 255 100 2")) fails :cut_short
+}
+
 test "no damage makes the reader panic" (position: u8, new_byte: u8, is_plain: Bool) {
   var bytes = binary(if is_plain { "P2 #\n2 1 300 0 299\n" } else { "P5 #\n2 1 30000\nabcd" }, [])
   bytes[position % bytes.size] = new_byte
