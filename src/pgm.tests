@@ -51,6 +51,25 @@ test "a plain picture that's cut inside its last number is refused" {
   expect decode(each("P2 2 1 255 100 25", "P2 2 1 255 100 2")) fails :cut_short
 }
 
+test "no cut turns a picture into another one" (drawn: [u16; 2]) {
+  file_white = each(1, 9, 10, 100, 255, 256, 65_535)
+  values = drawn.map(value => u16(Int(value) % (file_white + 1)))
+  header = "# pet\n2 1 {file_white}\n"
+  raster = values.flat_map(value => copy value.be_bytes()[Int(file_white < 256)..])
+  padded = values.map(value => Int(value).zero_pad("{file_white}".size))
+  whole = each(
+    binary("P5 {header}", raster),
+    binary("P2 {header}", "{values[0]} {values[1]}\n"),
+    binary("P2 {header}", "{padded[0]} {padded[1]} # the end\r\n"),
+  )
+
+  expected = decode(whole)
+  for size in 0..whole.size {
+    found = decode(whole[..size]) catch _ { continue }
+    expect found == expected
+  }
+}
+
 test "no damage makes the reader panic" (position: u8, new_byte: u8, is_plain: Bool) {
   var bytes = binary(if is_plain { "P2 #\n2 1 300 0 299\n" } else { "P5 #\n2 1 30000\nabcd" }, [])
   bytes[position % bytes.size] = new_byte
