@@ -32,6 +32,8 @@ None.
 - A listed key with no built-in shape, such as ½, isn't used. It's named in one warning, however
   often it's listed. If no key but the space bar is left, the run is refused.
 - Both forms of PGM are read (P2 and P5), at up to 16 bits. A file with several pictures is refused.
+- A P2 file needs a space or a line break after its last number, if that could have had another
+  digit. Without one, it can't be told from a file that's cut short.
 - If the picture is rewritten while it's being read, it's read again from the start. A rewrite is
   seen by the file's size and time, so one that changes neither is missed.
 - An existing preview is replaced. If it can't be saved, no instructions are printed.

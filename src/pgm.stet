@@ -8,6 +8,7 @@ pub table Problem | message: Str {
   bad_white       | "its value for white isn't from 1 to 65535"
   bad_pixel       | "it has a pixel that's brighter than its value for white"
   cut_short       | "it ends before its last pixel"
+  cut_number      | "its last number may be cut short, since no space or line break follows it"
   extra_data      | "it goes on after its last pixel"
 }
 
@@ -48,9 +49,18 @@ fn brightness(value: Int, file_white: White) -> u8 {
   u8((value * white + file_white / 2) / file_white)
 }
 
+// Whether a pixel could have another digit. A 0 may be padding, unless white has just one digit.
+fn could_go_on(value: Int, file_white: White) -> Bool { max(value, 1) <= file_white / 10 }
+
 fn Reader.plain_pixels(edit self, count: Size, file_white: White) -> List<u8> {
   var pixels = List<u8>()
-  for _ in 0..count { pixels.push(brightness(@number(), file_white)) }
+  for at in 0..count {
+    value = @number()
+    ends_file = at == count - 1 and @remaining() == 0
+    if ends_file and could_go_on(value, file_white) { fail Problem.cut_number }
+    pixels.push(brightness(value, file_white))
+  }
+
   pixels
 }
 

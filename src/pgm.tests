@@ -39,7 +39,14 @@ test "both forms read back as they were written" (width: Side, height: Side, val
   pixels = copy values[..width * height]
   expected = Picture { width, height, pixels }
   expect decode(binary("P5\n{width} {height}\n255\n", pixels)) == expected
-  expect decode("P2\n{width} {height}\n255\n{pixels.map(value => "{value}").join(" ")}") == expected
+
+  plain = "P2\n{width} {height}\n255\n{pixels.map(value => "{value}").join(" ")}"
+  expect decode("{plain}\n") == expected
+  if pixels[pixels.size - 1] > 25 {
+    expect decode(plain) == expected
+  } else {
+    expect decode(plain) fails :cut_number
+  }
 }
 
 test "a binary picture that's cut anywhere is refused" {
@@ -48,7 +55,12 @@ test "a binary picture that's cut anywhere is refused" {
 }
 
 test "a plain picture that's cut inside its last number is refused" {
-  expect decode(each("P2 2 1 255 100 25", "P2 2 1 255 100 2")) fails :cut_short
+  expect decode(each("P2 2 1 255 100 25", "P2 2 1 255 100 2")) fails :cut_number
+}
+
+test "a last number that has to be whole needs nothing after it" {
+  expect decode("P2 1 1 255 26").pixels == [26]
+  expect decode("P2 1 1 9 0").pixels == [0]
 }
 
 test "no cut turns a picture into another one" (drawn: [u16; 2]) {
