@@ -1,4 +1,5 @@
 // These tests run the real main on a simulated machine.
+import file_details
 import shlex
 import sim
 import system { FakeDisk }
@@ -94,6 +95,19 @@ test "no part is read of a picture that has changed"
 
   edited = io.open_to_write("raw.pgm")
   edited.resize(each(raw.size - 1, raw.size + 1))
+  expect source.part(0, 2) fails ReadWhole {}
+}
+
+test "nor of one that has changed, and then had its time put back"
+    with Fs, Disk, FileInfo, FileControl = FakeDisk.new() {
+  io.save("raw.pgm", raw)
+  source = RawFile.open("raw.pgm")
+  edited = io.open_to_write("raw.pgm")
+  modified = edited.stat().modified
+
+  Fs.time += 1_000_000_000
+  edited.write_at(raw.size - 1, "!")
+  file_details.set_metadata(edited, modified: modified)
   expect source.part(0, 2) fails ReadWhole {}
 }
 
