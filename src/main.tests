@@ -124,6 +124,17 @@ fn start_over(picture: Str) {
   scenarios.wait(1s)  // A change is seen by its time, if it keeps the size.
 }
 
+// Rewrites the picture in place, and may put its time back, as `cp -p` can.
+fn rewrite(picture: Str, keeps_time: Bool) {
+  scenarios.main_host().run_function(() => {
+    file = io.open_to_write("changing.pgm", durable: false)
+    modified = file.stat().modified
+    file.resize(0)
+    file.add(picture)
+    if keeps_time { file_details.set_metadata(file, modified: modified) }
+  })
+}
+
 fn type_changing_picture() -> Outcome {
   printed = run_command("changing.pgm --keys M. --columns 1")
   Outcome { printed, preview: read_file_bytes("preview.png"), files: file_names() }
@@ -143,7 +154,15 @@ test "a picture that's rewritten at any point gives one picture's portrait, or i
   // has anything after its pixels is read whole.
   (width, end) = each((6, ""), (12, ""), (12, "\n"))
   (before, flipped) = (two_tones(width, "!", "~") + end, two_tones(width, "~", "!"))
-  (after, exit_code) = each((flipped + end, 0), (raw, 0), (flipped[..flipped.size - 1], 2), ("", 2))
+  (after, keeps_time, exit_code) = each(
+    (flipped + end, false, 0),
+    (flipped + end, true, 0),
+    (two_tones(18, "~", "!"), true, 0),
+    (raw, false, 0),
+    (flipped[..flipped.size - 1], false, 2),
+    ("", false, 2),
+  )
+
   with_tool(() => {
     start_over(before)
     old_outcome = type_changing_picture()
@@ -161,7 +180,7 @@ test "a picture that's rewritten at any point gives one picture's portrait, or i
         1m,
         type_changing_picture,
         _ => {
-          scenarios.write_file("changing.pgm", after)
+          rewrite(after, keeps_time)
           file_names()
         },
       )
