@@ -35,6 +35,8 @@ None.
 - A P2 file needs a space or a line break after its last number, if that could have had another
   digit. Without one, it can't be told from a file that's cut short.
 - If the picture is rewritten while it's being read, it's read again from the start. A rewrite is
-  seen by the file's size and time, so one that changes neither is missed.
+  seen by the file's size and times, even if its date is put back. One that the system gives no new
+  time, such as a write through a memory map, is missed. A picture that keeps changing, or that's
+  moved or removed before it has been read, is refused.
 - An existing preview is replaced. If it can't be saved, no instructions are printed.
 - The paper's size is limited only by what a PNG can hold, and by memory.

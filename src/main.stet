@@ -2,6 +2,7 @@
 import cli
 import cores
 import file_changes
+import file_details
 import io
 import system
 import ./contrast { Gamma }
@@ -112,8 +113,16 @@ fn read_picture(path: Path, preview: Path) -> Picture {
   }
 }
 
+// Differs once a file has been rewritten. A program can put `modified` back, but not `changed`.
+type Version { size: Int, modified: system.FileTime, changed: system.FileTime }
+
+fn Version.of(file: io.File) -> Version {
+  now = file_details.metadata_of(file)
+  Version { size: now.size, modified: now.modified, changed: now.changed }
+}
+
 // A picture that's read a few rows at a time, as they're needed.
-type RawFile { file: io.File, stat: io.Stat, raw: pgm.Raw }
+type RawFile { file: io.File, version: Version, raw: pgm.Raw }
 
 // The picture can't be read in parts after all. Reading it whole will either work or say why not.
 type ReadWhole {}
@@ -127,10 +136,10 @@ fn RawFile.open(path: Path) -> RawFile {
     if io.stat(path)?.kind is not some(:file) { fail ReadWhole {} }
 
     file = io.open(path)
-    stat = file.stat()
-    first_bytes = file.read_exact(0, min(stat.size, header_room)) else fail ReadWhole {}
-    raw = pgm.as_raw(first_bytes, stat.size) else fail ReadWhole {}
-    RawFile { file, stat, raw }
+    version = Version.of(file)
+    first_bytes = file.read_exact(0, min(version.size, header_room)) else fail ReadWhole {}
+    raw = pgm.as_raw(first_bytes, version.size) else fail ReadWhole {}
+    RawFile { file, version, raw }
   } catch _ {
     fail ReadWhole {}
   }
@@ -141,7 +150,7 @@ fn RawFile.part(self, from: Size, to: Size) -> List<u8> {
   {
     size = min(to, @raw.width * @raw.height) - from
     var pixels = @file.read_exact(@raw.start + from, size) else fail ReadWhole {}
-    if @file.stat() != @stat { fail ReadWhole {} }
+    if Version.of(@file) != @version { fail ReadWhole {} }
     pixels.grow_to(to - from, 0)
     pixels
   } catch _ {
