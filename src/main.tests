@@ -474,6 +474,30 @@ test "the picture is never overwritten" with scenarios {
   })
 }
 
+// Links preview.png to the picture, just before one of the run's file operations. Returns false if
+// the run has fewer.
+fn run_with_late_link(picture: Path, operation: Int) -> Bool {
+  scenarios.remove_file("preview.png")
+  (_, linked) = sim.pause_at_file_operation(
+    operation,
+    1m,
+    () => run_command("{picture} --keys M --columns 1"),
+    _ => scenarios.main_host().run_function(() => {
+      io.remove("preview.png", durable: false)
+      file_details.make_symlink(picture, "preview.png")
+    }),
+  )
+
+  linked is not none
+}
+
+test "nor is it through a link that's made while the picture is being read" with scenarios {
+  with_tool(() => {
+    expect run_with_late_link("raw.pgm", 10)
+    expect read_file_bytes("raw.pgm") == raw.bytes
+  })
+}
+
 test "no instructions are printed if the preview can't be saved" with scenarios {
   with_tool(() => {
     outcome = run_command("halves.pgm --keys M --columns 4 --preview nowhere/out.png")
