@@ -477,7 +477,7 @@ test "the picture is never overwritten" with scenarios {
 // Links preview.png to the picture, just before one of the run's file operations. Returns false if
 // the run has fewer.
 fn run_with_late_link(picture: Path, operation: Int) -> Bool {
-  scenarios.remove_file("preview.png")
+  scenarios.main_host().run_function(() => io.remove("preview.png"))
   (_, linked) = sim.pause_at_file_operation(
     operation,
     1m,
@@ -495,6 +495,22 @@ test "nor is it through a link that's made while the picture is being read" with
   with_tool(() => {
     expect run_with_late_link("raw.pgm", 10)
     expect read_file_bytes("raw.pgm") == raw.bytes
+  })
+}
+
+test "nor through one that's made at any other point" with scenarios {
+  set_time_limit(120s)
+  is_raw = each(true, false)
+  picture: Path = if is_raw { "raw.pgm" } else { "tall.pgm" }
+  with_tool(() => {
+    contents = read_file_bytes("{picture}")
+    var operation = 1
+    while run_with_late_link(picture, operation) {
+      expect read_file_bytes("{picture}") == contents
+      operation += 1
+    }
+
+    expect operation > 10
   })
 }
 
