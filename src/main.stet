@@ -98,16 +98,19 @@ fn choose_keys(options: Options) -> List<Key> {
   keys
 }
 
-fn refuse_to_overwrite(picture: Path, preview: Path) {
-  is_same = io.is_same_file(picture, preview) catch e { fail Failure.write_failed("{e}") }
+fn refuse_to_overwrite(options: Options) {
+  picture = options.picture else return
+  is_same = io.is_same_file(picture.path(), options.preview_path()) catch e {
+    fail Failure.write_failed("{e}")
+  }
+
   if is_same {
     fail Failure.bad_input("the preview would overwrite the picture")
   }
 }
 
-fn read_picture(path: Path, preview: Path) -> Picture {
+fn read_picture(path: Path) -> Picture {
   bytes = io.read(path) catch e { fail Failure.bad_input("{e}") }
-  refuse_to_overwrite(path, preview)
   pgm.decode(bytes) catch problem {
     fail Failure.bad_input("can't read the picture: {problem.message}")
   }
@@ -217,21 +220,27 @@ fn fill<E: Copy>(
 
 // Saves the preview, and returns the instructions.
 fn save_portrait<E: Copy>(
+  options: Options,
   page: Page,
   palette: Palette,
-  preview: Path,
   read_part: concurrent fn(Size, Size) -> List<u8> fails E,
 ) -> List<Text> {
   claim if succeeds { go_with_preview(result, palette.keys, page.grid) }
 
+  refuse_to_overwrite(options)
+  preview = options.preview_path()
   var texts = List<Text>()
   file_changes.save_by_writer(preview, (edit writer) => {
     (:file(filled), written) =
       fill(:file(writer.take()), page, palette, read_part) else panic("it's a file")
     (writer, texts) = (filled, written)
+
+    // The save may have followed a link that was made since the first check.
+    refuse_to_overwrite(options)
   }) catch io.Error { reason: :invalid, .. } {
     (:device(contents), written) =
       fill(:device([]), page, palette, read_part) else panic("it's a device")
+    refuse_to_overwrite(options)
     io.save(preview, contents)
     texts = written
   }
@@ -249,7 +258,7 @@ fn type_picture<E: Copy>(
   claim if succeeds { go_with_preview(result, palette.keys, options.paper()) }
 
   page = Page(width, height, options.paper(), options.gamma, palette.black(), read_part)
-  save_portrait(page, palette, options.preview_path(), read_part) catch io.Error(e) {
+  save_portrait(options, page, palette, read_part) catch io.Error(e) {
     fail Failure.write_failed("can't save the preview: {e}")
   }
 }
@@ -260,7 +269,6 @@ fn type_in_memory(options: Options, palette: Palette, source: Picture) -> List<T
 
 fn type_from_file(options: Options, palette: Palette, path: Path) -> List<Text> {
   source = RawFile.open(path)
-  refuse_to_overwrite(path, options.preview_path())
   type_picture(
     options,
     palette,
@@ -276,7 +284,7 @@ fn type_portrait(options: Options, palette: Palette) -> List<Text> {
 
   file = options.picture else return type_in_memory(options, palette, sample.pet())
   type_from_file(options, palette, file.path()) catch ReadWhole(_) {
-    type_in_memory(options, palette, read_picture(file.path(), options.preview_path()))
+    type_in_memory(options, palette, read_picture(file.path()))
   }
 }
 
