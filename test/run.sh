@@ -40,6 +40,10 @@ expect_exit 2 "$PROGRAM" pet.pgm --preview link.png
 expect_text err 'would overwrite the picture'
 expect_text pet.pgm 'P2 1 1 1 0'
 
+# The instructions go to the file out, so the preview can't.
+expect_exit 2 "$PROGRAM" pet.pgm --preview out
+expect_text err 'would overwrite the instructions'
+
 expect_exit 2 "$PROGRAM" missing
 expect_text err 'no such file or folder'
 
