@@ -39,4 +39,5 @@ None.
   time, such as a write through a memory map, is missed. A picture that keeps changing, or that's
   moved or removed before it has been read, is refused.
 - An existing preview is replaced. If it can't be saved, no instructions are printed.
+- A run is refused if its preview is the file that its instructions are going to.
 - The paper's size is limited only by what a PNG can hold, and by memory.

@@ -98,13 +98,18 @@ fn choose_keys(options: Options) -> List<Key> {
   keys
 }
 
+// A device or a pipe isn't replaced by a save, so only a regular file counts.
+fn is_printed_to(path: Path) -> Bool {
+  io.stat(path)?.kind is some(:file) and io.is_same_file("/dev/stdout", path)
+}
+
 fn refuse_to_overwrite(options: Options) {
-  picture = options.picture else return
-  is_same = io.is_same_file(picture.path(), options.preview_path()) catch e {
-    fail Failure.write_failed("{e}")
+  preview = options.preview_path()
+  if is_printed_to(preview) {
+    fail Failure.bad_input("the preview would overwrite the instructions")
   }
 
-  if is_same {
+  if options.picture is some(picture) and io.is_same_file(picture.path(), preview) {
     fail Failure.bad_input("the preview would overwrite the picture")
   }
 }
