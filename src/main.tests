@@ -344,6 +344,13 @@ test "a key with no shape gets one warning, wherever it's listed" with scenarios
   })
 }
 
+test "a letter with a combining accent is one key" with scenarios {
+  with_tool(() => {
+    expect run_command("pet.pgm --columns 12 --keys .e\u{301}")
+      == run_command("pet.pgm --columns 12 --keys .é")
+  })
+}
+
 // There are only a few, so that lists often share a key. On pet.pgm, the usual keys call for the
 // first three. The dash looks like an option, the comma like a separator, and ^ isn't a usual key.
 table SomeKey | text: Str {
