@@ -31,6 +31,8 @@ None.
   pass are left out.
 - A listed key with no built-in shape, such as ½, isn't used. It's named in one warning, however
   often it's listed. If no key but the space bar is left, the run is refused.
+- An accented letter is one key, even if it's spelled with a combining mark. A tab, a line break or
+  any other kind of space in a list of keys is ignored, with no warning.
 - Both forms of PGM are read (P2 and P5), at up to 16 bits. A file with several pictures is refused.
 - A P2 file needs a space or a line break after its last number, if that could have had another
   digit. Without one, it can't be told from a file that's cut short.

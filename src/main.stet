@@ -5,6 +5,7 @@ import file_changes
 import file_details
 import io
 import system
+import unicode
 import ./contrast { Gamma }
 import ./font { Key }
 import ./instructions
@@ -48,7 +49,7 @@ type Failure = bad_input(Text) | write_failed(Text)
 fn print_message(message: Str) { Log.line("petportrait: {system.unquoted_line(message)}") }
 
 spec fn mentions(lists: [cli.AnyText], key: Key) -> Bool {
-  any list in lists { list.text().bytes.has(key) }
+  any list in lists { unicode.nfc(list.text()).bytes.has(key) }
 }
 
 spec fn can_press(options: Options, key: Key) -> Bool {
@@ -71,10 +72,11 @@ spec fn working_keys(options: Options) -> [Key] {
   all.filter(key => can_press(options, key))
 }
 
+// A letter is joined to its accent first, so that é is never taken for an e.
 fn joined(lists: [cli.AnyText]) -> Text {
   claim every key: Key { result.bytes.has(key) == mentions(lists, key) }
 
-  lists.map(list => list.text()).join("")
+  lists.map(list => unicode.nfc(list.text())).join("")
 }
 
 fn choose_keys(options: Options) -> List<Key> {

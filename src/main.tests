@@ -346,8 +346,9 @@ test "a key with no shape gets one warning, wherever it's listed" with scenarios
 
 test "a letter with a combining accent is one key" with scenarios {
   with_tool(() => {
-    expect run_command("pet.pgm --columns 12 --keys .e\u{301}")
-      == run_command("pet.pgm --columns 12 --keys .é")
+    start = each("--keys .", "--keys .e --without ")
+    expect run_command("pet.pgm --columns 12 {start}e\u{301}")
+      == run_command("pet.pgm --columns 12 {start}é")
   })
 }
 
