@@ -37,8 +37,10 @@ Options is cli.Cli {
   without as "--without KEYS"
 }
 
+fn default_preview() -> Path { "preview.png" }
+
 fn Options.preview_path(self) -> Path {
-  if @preview is some(file) { file.path() } else { "preview.png" }
+  if @preview is some(file) { file.path() } else { default_preview() }
 }
 
 fn Options.paper(self) -> Grid { Grid { columns: @columns, lines: @lines } }
@@ -305,8 +307,17 @@ spec fn is_picture(options: Options, path: Path) -> Bool {
   options.picture is some(file) and path == file.path()
 }
 
+// These two read the options for themselves, so that a slip in the code's helpers is caught.
+spec fn is_preview(options: Options, path: Path) -> Bool {
+  if options.preview is some(file) { path == file.path() } else { path == default_preview() }
+}
+
+spec fn owners_paper(options: Options) -> Grid {
+  Grid { columns: options.columns, lines: options.lines }
+}
+
 spec fn is_safe_to_save(options: Options, path: Path) -> Bool {
-  path == options.preview_path()
+  is_preview(options, path)
     and (options.picture is none
       or (last io.is_same_file(first, second) returned false
         and is_picture(options, first)
@@ -342,12 +353,12 @@ fn run(options: Options) {
   claim if succeeds {
     io.printed() is some(text)
       and last png.Encoder.finish(preview) returned _
-      and are_right(text, preview, working_keys(options), options.paper())
+      and are_right(text, preview, working_keys(options), owners_paper(options))
   }
 
   // They're the same instructions if the printing then fails.
   claim before print(texts) {
-    go_with_preview(texts, working_keys(options), options.paper())
+    go_with_preview(texts, working_keys(options), owners_paper(options))
   }
 
   keys = choose_keys(options)
