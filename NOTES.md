@@ -1,7 +1,14 @@
 # Notes
 
 ## Open questions
-None.
+- Should a preview be refused if the file that it would replace isn't a PNG? A picture that comes
+  through a pipe has no name, so `cat pet.pgm | petportrait /dev/stdin -p pet.pgm` replaces it,
+  despite rule 5. Today any file that's named as the preview is replaced.
+- Should `-k=Mo` mean `--keys=Mo`? As with getopt, it lists three keys today, so the instructions may
+  call for `=`. The other way would drop the `=` for someone who meant it.
+- Should reading PGM be stricter? Today, spaces and `#` comments may follow the last pixel, even in
+  a binary file, and the width may follow `P2` or `P5` with no space. So a binary file with too many
+  pixels is accepted if the extra ones look like spaces or a comment.
 
 ## Rules that must always hold
 1. Each patch of my picture gets exactly the pair that trying every pair would pick, ties included.
@@ -20,7 +27,7 @@ None.
 - A patch is compared with each pair's ink after blurring. Against sharp letters, a sum of absolute
   differences would give every middle gray a blank.
 - A tie goes to the lighter pair, and between equally dark ones, to the first in the ASCII order of
-  their keys.
+  their keys. It's the blurred ink that's weighed, and each pair's later key is compared first.
 - The portrait keeps the picture's shape, to the nearest character, and is as large as the paper
   allows. A small picture is enlarged.
 - The picture's shades are stretched from bare paper to the darkest ink, leaving out its darkest and
