@@ -522,6 +522,30 @@ test "nor through one that's made at any other point" with scenarios {
   })
 }
 
+fn all_files() -> Map<Text, List<u8>> { scenarios.main_host().edit_disk(disk => copy disk.files) }
+
+fn not_a_png(name: Str) -> Text { "the preview would overwrite \"{name}\", which isn't a PNG" }
+
+// The run has to leave every file as it was, and make no new one.
+fn expect_refusal(arguments: Str, message: Str) {
+  before = all_files()
+  expect run_command(arguments) == refusal(message)
+  expect all_files() == before
+}
+
+test "a picture isn't overwritten by a run that doesn't read it by its name" with scenarios {
+  with_tool(() => {
+    expect_refusal("--sample --columns 8 -p pet.pgm", not_a_png("pet.pgm"))
+  })
+}
+
+test "a file isn't taken for a PNG because of its name" with scenarios {
+  with_tool(() => {
+    scenarios.write_file("preview.png", "Line 12 is where I stopped.\n")
+    expect_refusal("--sample --columns 8", not_a_png("preview.png"))
+  })
+}
+
 test "no instructions are printed if the preview can't be saved" with scenarios {
   with_tool(() => {
     outcome = run_command("halves.pgm --keys M --columns 4 --preview nowhere/out.png")

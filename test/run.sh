@@ -40,6 +40,12 @@ expect_exit 2 "$PROGRAM" pet.pgm --preview link.png
 expect_text err 'would overwrite the picture'
 expect_text pet.pgm 'P2 1 1 1 0'
 
+# Nor must a pipe, which hides the picture's name.
+printf 'P2 6 4 9\n9 2 9 9 2 9\n7 0 4 4 0 7\n8 5 1 1 5 8\n9 8 3 3 8 9\n' | tee pet.pgm > spare.pgm
+cat pet.pgm | expect_exit 2 "$PROGRAM" /dev/stdin --columns 8 -p pet.pgm
+expect_text err "isn't a PNG"
+cmp pet.pgm spare.pgm
+
 # The instructions go to the file out, so the preview can't.
 expect_exit 2 "$PROGRAM" pet.pgm --preview out
 expect_text err 'would overwrite the instructions'
