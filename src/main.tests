@@ -23,6 +23,10 @@ const pet = """
   9 8 7 6 5 4 3 2 1 0 0 0
   """
 
+const png_start: List<u8> = [137, 80, 78, 71, 13, 10, 26, 10]
+
+const old_preview = concat([png_start, "the old preview"])
+
 fn with_tool(scene: fn()) {
   files = [
     ("halves.pgm", halves.bytes),
@@ -120,7 +124,7 @@ fn file_names() -> List<Text> {
 
 fn start_over(picture: Str) {
   scenarios.write_file("changing.pgm", picture)
-  scenarios.write_file("preview.png", "the old preview")
+  scenarios.write_file("preview.png", old_preview)
   scenarios.wait(1s)  // A change is seen by its time, if it keeps the size.
 }
 
@@ -169,7 +173,7 @@ test "a picture that's rewritten at any point gives one picture's portrait, or i
     start_over(after)
     new_outcome = type_changing_picture()
     expect new_outcome.printed.exit_code == exit_code and new_outcome != old_outcome
-    expect (new_outcome.preview == "the old preview".bytes) == (exit_code != 0)
+    expect (new_outcome.preview == old_preview) == (exit_code != 0)
 
     // Rewrites the picture before each file operation in turn.
     var is_too_late = false, dropped_a_preview = false, operation = 1
@@ -201,7 +205,7 @@ test "a picture that's rewritten at any point gives one picture's portrait, or i
 test "whatever fails, the preview is the old one or the whole new one" with scenarios {
   set_time_limit(120s)
   with_tool(() => {
-    scenarios.write_file("preview.png", "the old preview")
+    scenarios.write_file("preview.png", old_preview)
     scenarios.check_all_or_nothing("raw.pgm --keys M --columns 2")
   })
 }
@@ -543,6 +547,71 @@ test "a file isn't taken for a PNG because of its name" with scenarios {
   with_tool(() => {
     scenarios.write_file("preview.png", "Line 12 is where I stopped.\n")
     expect_refusal("--sample --columns 8", not_a_png("preview.png"))
+  })
+}
+
+test "a file is replaced just if it's empty or begins as a PNG does" (rest: List<u8>)
+    with scenarios {
+  set_time_limit(120s)
+  source = each("raw.pgm", "tall.pgm")
+  with_tool(() => {
+    command = "{source} --keys M --columns 1"
+    expected = run_command(command)
+    for size in 0..=png_start.size {
+      contents = concat([png_start[..size], rest])
+      scenarios.write_file("mine", contents)
+      if contents.is_empty() or contents.starts_with(png_start) {
+        expect run_command("{command} -p mine") == expected
+        expect read_file_bytes("mine") == read_file_bytes("preview.png")
+      } else {
+        expect_refusal("{command} -p mine", not_a_png("mine"))
+      }
+    }
+  })
+}
+
+test "a file that can be written but not read is left alone" with scenarios {
+  with_tool(() => {
+    scenarios.write_file("mine", each(old_preview, copy pet.bytes))
+    scenarios.main_host().run_function(() => file_details.chmod("mine", 0o200))
+    before = all_files()
+    stderr = "petportrait: can't save the preview: \"mine\": access is denied\n"
+    expect run_command("raw.pgm --keys M -p mine") == CommandResult { exit_code: 3, stderr }
+    expect all_files() == before
+  })
+}
+
+test "a file that's put there while the portrait is being worked out is left alone" with scenarios {
+  set_time_limit(120s)
+  source = each("raw.pgm", "tall.pgm")
+  had_preview = each(false, true)
+  with_tool(() => {
+    command = "{source} --keys M --columns 1"
+    expect run_command(command).exit_code == 0
+    preview = read_file_bytes("preview.png")
+    scenarios.write_file("preview.png", "my notes")
+    expected = all_files()
+
+    // Puts it there before each file operation in turn, until the whole preview is on the disk.
+    var operation = 1
+    loop {
+      scenarios.main_host().run_function(() => io.remove("preview.png"))
+      if had_preview { scenarios.write_file("preview.png", old_preview) }
+      (outcome, was_written) = sim.pause_at_file_operation(
+        operation,
+        1m,
+        () => run_command(command),
+        _ => {
+          scenarios.write_file("preview.png", "my notes")
+          all_files().any((_, contents) => contents == preview)
+        },
+      )
+
+      expect outcome == refusal(not_a_png("preview.png"))
+      expect all_files() == expected
+      if was_written == true { break }
+      operation += 1
+    }
   })
 }
 
