@@ -1,9 +1,6 @@
 # Notes
 
 ## Open questions
-- Should a preview be refused if the file that it would replace isn't a PNG? A picture that comes
-  through a pipe has no name, so `cat pet.pgm | petportrait /dev/stdin -p pet.pgm` replaces it,
-  despite rule 5. Today any file that's named as the preview is replaced.
 - Should `-k=Mo` mean `--keys=Mo`? As with getopt, it lists three keys today, so the instructions may
   call for `=`. The other way would drop the `=` for someone who meant it.
 - Should reading PGM be stricter? Today, spaces and `#` comments may follow the last pixel, even in
@@ -18,6 +15,8 @@
 4. The portrait fits on the paper that I said I have.
 5. The preview never overwrites my picture, and a picture that's cut short or malformed is refused.
 6. Giving my keys in several lists gives the same instructions and preview as giving them in one.
+7. A preview never replaces a file of mine that has something in it and isn't a PNG, however the
+   picture reaches the program.
 
 ## Other rules
 - Every machine has a space bar, listed or not, and can return its carriage without feeding the
@@ -47,6 +46,8 @@
   seen by the file's size and times, even if its date is put back. One that the system gives no new
   time, such as a write through a memory map, is missed. A picture that keeps changing, or that's
   moved or removed before it has been read, is refused.
-- An existing preview is replaced. If it can't be saved, no instructions are printed.
-- A run is refused if its preview is the file that its instructions are going to.
+- If the preview can't be saved, no instructions are printed.
+- A run is refused if its preview is the file that its instructions are going to. For that file, or
+  for the picture, the message says which it is, and not that it isn't a PNG.
+- An empty file is known by its size, so a preview may replace it even if it can't be read.
 - The paper's size is limited only by what a PNG can hold, and by memory.

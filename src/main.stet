@@ -107,6 +107,16 @@ fn is_printed_to(path: Path) -> Bool {
   io.stat(path)?.kind is some(:file) and io.is_same_file("/dev/stdout", path)
 }
 
+// Whether a save would lose nothing but a PNG. It fails if the file can't be read.
+fn may_replace(path: Path) -> Bool {
+  // Only a regular file is replaced, and a pipe or a device mustn't be read.
+  found = io.stat(path) else return true
+  if found.kind is not :file or found.size == 0 { return true }
+
+  file = io.open(path) catch io.Error { reason: :missing, .. } { return true }
+  file.read_exact(0, png.signature.size) is some(start) and start == png.signature
+}
+
 fn refuse_to_overwrite(options: Options) {
   preview = options.preview_path()
   if is_printed_to(preview) {
@@ -115,6 +125,10 @@ fn refuse_to_overwrite(options: Options) {
 
   if options.picture is some(picture) and io.is_same_file(picture.path(), preview) {
     fail Failure.bad_input("the preview would overwrite the picture")
+  }
+
+  if not may_replace(preview) {
+    fail Failure.bad_input("the preview would overwrite \"{preview}\", which isn't a PNG")
   }
 }
 
@@ -143,6 +157,8 @@ type ReadWhole {}
 const header_room = 4096
 
 fn RawFile.open(path: Path) -> RawFile {
+  claim before io.open(opened) { opened == path }
+
   {
     // A pipe can only be opened once, so look first.
     if io.stat(path)?.kind is not some(:file) { fail ReadWhole {} }
@@ -244,7 +260,9 @@ fn save_portrait<E: Copy>(
       fill(:file(writer.take()), page, palette, read_part) else panic("it's a file")
     (writer, texts) = (filled, written)
 
-    // The save may have followed a link that was made since the first check.
+    // A file or a link may have been put there since the first check. Waiting for the disk is much
+    // of a run, so get that over with before looking again.
+    writer.sync()
     refuse_to_overwrite(options)
   }) catch io.Error { reason: :invalid, .. } {
     (:device(contents), written) =
@@ -318,6 +336,7 @@ spec fn owners_paper(options: Options) -> Grid {
 
 spec fn is_safe_to_save(options: Options, path: Path) -> Bool {
   is_preview(options, path)
+    and last may_replace(path) returned true
     and (options.picture is none
       or (last io.is_same_file(first, second) returned false
         and is_picture(options, first)
@@ -325,8 +344,8 @@ spec fn is_safe_to_save(options: Options, path: Path) -> Bool {
 }
 
 fn run(options: Options) {
-  // Rule 5: the only file that's written is the preview, once it's been found not to be the
-  // picture.
+  // Rules 5 and 7: the only file that's written is the preview, once it's been found not to be the
+  // picture, and to hold nothing but a PNG.
   claim before io.save(saved, _) { is_safe_to_save(options, saved) }
   claim before file_changes.save_by_writer(saved, _, _) { is_safe_to_save(options, saved) }
   claim never uses files except [
@@ -335,11 +354,14 @@ fn run(options: Options) {
     file_changes.save_by_writer,
     file_changes.Writer.add,
     file_changes.Writer.flush,
+    file_changes.Writer.sync,
   ]
 
   // The picture is read by the same path that was checked.
   claim before io.read(path, _) { is_picture(options, path) }
-  claim before io.open(path) { is_picture(options, path) }
+  claim before RawFile.open(path) { is_picture(options, path) }
+  claim before io.open(path) { is_picture(options, path) or is_preview(options, path) }
+  claim never uses io.open except [RawFile.open, may_replace]
 
   // No instructions are printed unless the preview has been saved.
   claim before print(_) { file_changes.save_by_writer returned _ or io.save returned _ }

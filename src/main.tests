@@ -615,6 +615,28 @@ test "a file that's put there while the portrait is being worked out is left alo
   })
 }
 
+test "an old preview that's removed at any point doesn't stop the run" with scenarios {
+  set_time_limit(120s)
+  with_tool(() => {
+    command = "raw.pgm --keys M --columns 1"
+    expected = run_command(command)
+    var operation = 1
+    loop {
+      scenarios.write_file("preview.png", old_preview)
+      (outcome, removed) = sim.pause_at_file_operation(
+        operation,
+        1m,
+        () => run_command(command),
+        _ => scenarios.main_host().run_function(() => io.remove("preview.png", durable: false)),
+      )
+
+      expect outcome == expected
+      if removed is none { break }
+      operation += 1
+    }
+  })
+}
+
 test "no instructions are printed if the preview can't be saved" with scenarios {
   with_tool(() => {
     outcome = run_command("halves.pgm --keys M --columns 4 --preview nowhere/out.png")

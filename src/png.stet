@@ -5,7 +5,7 @@ import ./adler
 // The format's limit on a width or a height.
 pub const max_side = (1 << 31) - 1
 
-const signature: [u8; 8] = [0x89, 'P', 'N', 'G', '\r', '\n', 0x1a, '\n']
+pub const signature: [u8; 8] = [0x89, 'P', 'N', 'G', '\r', '\n', 0x1a, '\n']
 const zlib_header: [u8; 2] = [0x78, 0x01]
 const max_block_size = 65_535
 

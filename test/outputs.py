@@ -19,9 +19,10 @@ os.symlink("preview.png", "link")
 names = ["preview.png", "./preview.png", "link", "other"]
 for printed_to in names:
     for saved_to in [None, *names]:
+        printed, saved = Path(printed_to), Path(saved_to or "preview.png")
+        saved.write_bytes(png[:8])  # An earlier case may have left its instructions there.
         with open(printed_to, "wb") as file:
             code = run(["--preview", saved_to] if saved_to else [], file).returncode
-        printed, saved = Path(printed_to), Path(saved_to or "preview.png")
         expected = (2, b"", b"") if printed.samefile(saved) else (0, instructions, png)
         assert (code, printed.read_bytes(), saved.read_bytes()) == expected, (printed_to, saved_to)
 
