@@ -637,6 +637,23 @@ test "an old preview that's removed at any point doesn't stop the run" with scen
   })
 }
 
+test "a picture with no space after its P2 is refused" with scenarios {
+  with_tool(() => {
+    scenarios.write_file("pet.pgm", "P22 1 9 3 1\n")
+    expect_refusal(
+      "pet.pgm --columns 8",
+      "can't read the picture: it isn't a PGM picture (`magick PHOTO pet.pgm` makes one)",
+    )
+  })
+}
+
+test "a picture whose extra pixels look like a comment is refused" with scenarios {
+  with_tool(() => {
+    scenarios.write_file("pet.pgm", "P5 2 1 255\nAz#ABCDEFG")
+    expect_refusal("pet.pgm --columns 8", "can't read the picture: it goes on after its last pixel")
+  })
+}
+
 test "no instructions are printed if the preview can't be saved" with scenarios {
   with_tool(() => {
     outcome = run_command("halves.pgm --keys M --columns 4 --preview nowhere/out.png")

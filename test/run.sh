@@ -50,6 +50,11 @@ cmp pet.pgm spare.pgm
 expect_exit 2 "$PROGRAM" pet.pgm --preview out
 expect_text err 'would overwrite the instructions'
 
+printf 'P5 2 1 255\nAz#ABCDEFG' | expect_exit 2 "$PROGRAM" /dev/stdin
+expect_text err 'goes on after its last pixel'
+printf 'P5 1 1 65535\nAz\n\n' | expect_exit 2 "$PROGRAM" /dev/stdin
+expect_text err 'goes on after its last pixel'
+
 expect_exit 2 "$PROGRAM" missing
 expect_text err 'no such file or folder'
 
