@@ -82,6 +82,46 @@ test "no cut turns a picture into another one" (drawn: [u16; 2]) {
   }
 }
 
+test "only white space or a comment may follow P2 or P5" {
+  (form, pixels) = each(("P2", "65 122"), ("P5", "Az"))
+  for next in u8(0)..=255 {
+    bytes = concat([form, [next], "\n2 1 255\n", pixels])
+    if next is ' ' | '\t'..='\r' | '#' {
+      expect decode(bytes) == Picture { width: 2, height: 1, pixels: [65, 122] }
+    } else {
+      expect decode(bytes) fails :not_pgm
+      expect as_raw(bytes, bytes.size) is none
+    }
+  }
+
+  expect decode(form) fails :not_pgm
+}
+
+test "only one line break may follow a binary picture's last pixel" (raster: [u8; 2], other: u8) {
+  whole = binary(each("P5 2 1 255\n", "P5 1 1 65535\n"), raster)
+  expected = decode(whole)
+
+  // Every ending of up to three of these bytes.
+  var endings: List<List<u8>> = [[]]
+  for _ in 0..3 {
+    endings = endings.flat_map(start => [other, '\n', '\r', ' ', '#'].map(next => start + [next]))
+    for ending in endings {
+      bytes = whole + ending
+      if ending == [10] or ending == [13, 10] {
+        expect decode(bytes) == expected
+      } else {
+        expect decode(bytes) fails :extra_data
+        expect as_raw(bytes, bytes.size) is none
+      }
+    }
+  }
+}
+
+test "a plain picture may end in spaces and comments" {
+  expect decode("P2 2 1 255 7 8{each(" ", "\r", "\n\n", "#9", "\n  # the end\n\n")}").pixels
+    == [7, 8]
+}
+
 test "no damage makes the reader panic" (position: u8, new_byte: u8, is_plain: Bool) {
   var bytes = binary(if is_plain { "P2 #\n2 1 300 0 299\n" } else { "P5 #\n2 1 30000\nabcd" }, [])
   bytes[position % bytes.size] = new_byte
