@@ -3,9 +3,6 @@
 ## Open questions
 - Should `-k=Mo` mean `--keys=Mo`? As with getopt, it lists three keys today, so the instructions may
   call for `=`. The other way would drop the `=` for someone who meant it.
-- Should reading PGM be stricter? Today, spaces and `#` comments may follow the last pixel, even in
-  a binary file, and the width may follow `P2` or `P5` with no space. So a binary file with too many
-  pixels is accepted if the extra ones look like spaces or a comment.
 
 ## Rules that must always hold
 1. Each patch of my picture gets exactly the pair that trying every pair would pick, ties included.
@@ -40,6 +37,9 @@
 - An accented letter is one key, even if it's spelled with a combining mark. A tab, a line break or
   any other kind of space in a list of keys is ignored, with no warning.
 - Both forms of PGM are read (P2 and P5), at up to 16 bits. A file with several pictures is refused.
+- `P2` or `P5` has to be followed by white space or a comment, or the file isn't a PGM picture.
+- A binary picture's last pixel may be followed by one line break, LF or CR LF, and nothing else. A
+  plain picture may end in spaces and comments.
 - A P2 file needs a space or a line break after its last number, if that could have had another
   digit. Without one, it can't be told from a file that's cut short.
 - If the picture is rewritten while it's being read, it's read again from the start. A rewrite is

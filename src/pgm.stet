@@ -36,6 +36,14 @@ fn Reader.skip_blanks(edit self) {
   }
 }
 
+fn Reader.skip_line_break(edit self) {
+  match @bytes[@at..] {
+    ['\n', ..] => @at += 1
+    ['\r', '\n', ..] => @at += 2
+    else => {}
+  }
+}
+
 fn Reader.number(edit self) -> Int {
   @skip_blanks()
   if @remaining() == 0 { fail Problem.cut_short }
@@ -91,8 +99,9 @@ type Header { is_binary: Bool, width: Int, height: Int, file_white: White }
   where width >= 1 and height >= 1
 
 fn Reader.header(edit self) -> Header {
-  ['P', form, ..] = @bytes else fail Problem.not_pgm
+  ['P', form, next, ..] = @bytes else fail Problem.not_pgm
   if form is not '2' | '5' { fail Problem.not_pgm }
+  if not spaces.has(next) and next != '#' { fail Problem.not_pgm }
 
   @at = 2
   width = @number()
@@ -133,7 +142,8 @@ pub fn decode(bytes: [u8]) -> Picture {
     reader.plain_pixels(count, file_white)
   }
 
-  reader.skip_blanks()
+  // In a binary picture, spaces and comments can't be told from more pixels.
+  if is_binary { reader.skip_line_break() } else { reader.skip_blanks() }
   if reader.remaining() > 0 { fail Problem.extra_data }
   Picture { width, height, pixels }
 }

@@ -63,7 +63,8 @@ check("cc1a40ff31204c4c", binary(100_000, 3))
 check("f18b103b259b578e", binary(3, 100_000))
 
 pixels = photo(640, 480, seed=1)
-check("aa925a972be3a34c", pgm(b"P5", 640, 480, 255, pixels) + b"\n# the end\n")
+for ending in [b"", b"\n", b"\r\n"]:
+    check("aa925a972be3a34c", pgm(b"P5", 640, 480, 255, pixels) + ending)
 check("0ad5c558c2044633", pgm(b"P5", 640, 480, 254, pixels))
 check("d0563b36b97b945c", pgm(b"P5", 320, 480, 65535, pixels))
 check("28c8a8d5b90d133e", pgm(b"P2", 640, 480, 300, b" ".join(b"%d" % shade for shade in pixels)))
