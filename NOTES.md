@@ -1,8 +1,7 @@
 # Notes
 
 ## Open questions
-- Should `-k=Mo` mean `--keys=Mo`? As with getopt, it lists three keys today, so the instructions may
-  call for `=`. The other way would drop the `=` for someone who meant it.
+None.
 
 ## Rules that must always hold
 1. Each patch of my picture gets exactly the pair that trying every pair would pick, ties included.
@@ -20,6 +19,7 @@
   paper.
 - The usual keys, which README.md lists, are assumed only if there's no `--keys` at all. An empty
   list adds nothing and undoes nothing, so `--keys ''` alone leaves just the space bar.
+- All that's joined to `-k` is its list, so `-k=Mo` lists three keys, one of them `=`.
 - A patch is compared with each pair's ink after blurring. Against sharp letters, a sum of absolute
   differences would give every middle gray a blank.
 - A tie goes to the lighter pair, and between equally dark ones, to the first in the ASCII order of

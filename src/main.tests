@@ -299,6 +299,31 @@ test "a key that's listed and broken is left out, whichever comes first" with sc
   })
 }
 
+test "an = after -k is one of the keys" with scenarios {
+  with_tool(() => {
+    lines = """
+      Line 1
+        pass 1  col   1:  ␣  2×o  2×␣  2×o
+        pass 2  nothing
+
+      Line 2
+        pass 1  col   1:  ␣  =  M  2×o  M  =
+        pass 2  col   1:  ␣  =  ␣  2×o  ␣  =
+
+      Line 3
+        pass 1  col   1:  2×␣  =  2×M  =
+        pass 2  nothing
+      """
+
+    face = "P2 6 4 9\n9 2 9 9 2 9\n7 0 4 4 0 7\n8 5 1 1 5 8\n9 8 3 3 8 9\n  # the end\n\n"
+    scenarios.write_file("pet.pgm", face)
+    scenarios.write_file("blank", "")
+    outcome = run_command("pet.pgm --columns 8 -k=Mo -p blank")
+    expect outcome == success("8 columns wide and 3 lines tall", lines)
+    expect read_file_bytes("blank") == plain.png(typist.follow(outcome.stdout).paper)
+  })
+}
+
 test "an empty list adds nothing and undoes nothing" with scenarios {
   with_tool(() => {
     lines = """
