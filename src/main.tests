@@ -679,6 +679,25 @@ test "a picture whose extra pixels look like a comment is refused" with scenario
   })
 }
 
+test "a binary picture may have a comment after its P5, and end in a line break" with scenarios {
+  with_tool(() => {
+    lines = """
+      Line 1
+        pass 1  col   1:  2×H  p  C  1  .
+        pass 2  col   1:  2×@  F  ,  ␣  '
+
+      Line 2
+        pass 1  col   1:  2×H  p  C  1  .
+        pass 2  col   1:  2×@  F  ,  ␣  '
+      """
+
+    scenarios.write_file("pet.pgm", "P5# a pet\n2 1 255\nAz\r\n")
+    outcome = run_command("pet.pgm --columns 8")
+    expect outcome == success("8 columns wide and 2 lines tall", lines)
+    expect read_file_bytes("preview.png") == plain.png(typist.follow(outcome.stdout).paper)
+  })
+}
+
 test "no instructions are printed if the preview can't be saved" with scenarios {
   with_tool(() => {
     outcome = run_command("halves.pgm --keys M --columns 4 --preview nowhere/out.png")

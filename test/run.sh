@@ -18,6 +18,12 @@ expect_text() {
   grep -qF -- "$2" "$1" || { echo "expected '$2' in $1, but got: $(cat "$1")"; exit 1; }
 }
 
+# Compares the instructions in out, after their heading, with standard input.
+expect_lines() {
+  sed -n '/^Line 1$/,$p' out > lines
+  diff - lines
+}
+
 expect_exit 0 "$PROGRAM" --sample
 expect_text out '80 columns wide and 62 lines tall'
 test -s preview.png
@@ -45,6 +51,33 @@ printf 'P2 6 4 9\n9 2 9 9 2 9\n7 0 4 4 0 7\n8 5 1 1 5 8\n9 8 3 3 8 9\n' | tee pe
 cat pet.pgm | expect_exit 2 "$PROGRAM" /dev/stdin --columns 8 -p pet.pgm
 expect_text err "isn't a PNG"
 cmp pet.pgm spare.pgm
+
+# That picture still gives its portrait, by its name or through a pipe.
+expect_exit 0 "$PROGRAM" pet.pgm --columns 8
+expect_lines << 'END'
+Line 1
+  pass 1  col   1:  .  j  _  2×,  _  L  .
+  pass 2  col   1:  ␣  j  F  2×,  3  L
+
+Line 2
+  pass 1  col   1:  .  3  T  2×_  E  F  .
+  pass 2  col   1:  2×'  L  Q  #  /  ␣  '
+
+Line 3
+  pass 1  col   1:  ␣  '  ?  2×j  C  '
+  pass 2  col   1:  ␣  '  .  2×T  ␣  '
+END
+
+cat pet.pgm | expect_exit 0 "$PROGRAM" /dev/stdin --columns 5
+expect_lines << 'END'
+Line 1
+  pass 1  col   1:  ;  p  _  j  ;
+  pass 2  col   1:  ␣  L  ;  g
+
+Line 2
+  pass 1  col   1:  '  ?  y  F  '
+  pass 2  col   1:  ␣  ?  T
+END
 
 # The instructions go to the file out, so the preview can't.
 expect_exit 2 "$PROGRAM" pet.pgm --preview out
