@@ -13,6 +13,11 @@ None.
 6. Giving my keys in several lists gives the same instructions and preview as giving them in one.
 7. A preview never replaces a file of mine that has something in it and isn't a PNG, however the
    picture reaches the program.
+8. Nothing outside my shapes affects the portrait. Two pictures that differ only in pixels that
+   aren't kept give the same instructions and preview.
+9. A single box gives just what a file holding only its pixels gives.
+
+Rules 1 to 7 hold with shapes too, so damage to a picture is refused even if it's outside them.
 
 ## Other rules
 - Every machine has a space bar, listed or not, and can return its carriage without feeding the
@@ -26,8 +31,16 @@ None.
   their keys. It's the blurred ink that's weighed, and each pair's later key is compared first.
 - The portrait keeps the picture's shape, to the nearest character, and is as large as the paper
   allows. A small picture is enlarged.
+- A pixel is kept if its center is inside or exactly on any `--box`, `--oval` or `--outline`. With
+  shapes, the others become white, and the picture is trimmed to the kept ones before it's fitted.
+- A shape's numbers may have a `+` or leading zeros, as other options' may. White space is any that
+  Unicode calls so, and is allowed only between and around an outline's points.
+- An outline may repeat a point, or have no area. It still keeps the pixels whose centers are on it.
+- If a picture is malformed and the shapes keep none of it, the message is about the picture.
 - The picture's shades are stretched from bare paper to the darkest ink, leaving out its darkest and
-  lightest hundredths. A picture that's nearly all one shade isn't stretched.
+  lightest hundredths. A picture that's nearly all one shade isn't stretched. With shapes, only the
+  scaled pixels whose centers fall on kept pixels are counted, and if none does, nothing is
+  stretched. One near an edge counts with the white that scaling has blended into it.
 - Where two strikes overlap, the second darkens its share of what the first left bare. A key may be
   struck twice in one place, which makes it darker.
 - Either key of a pair may go in the first pass, whichever makes longer runs. Spaces at the end of a
