@@ -2,6 +2,38 @@
 // with that one, and has to stay so.
 import crc
 import ./picture { Picture, white }
+import ./shapes { Point, Shape }
+
+// The ray goes straight up, where the fast version's goes along a row. The spot is in half pixels.
+fn outline_holds(points: [Point], x: Int, y: Int) -> Bool {
+  var crossed = 0
+  for at, a in points {
+    b = points[(at + 1) % points.size]
+    (left, right) = if a.x < b.x { (a, b) } else { (b, a) }
+    if not (2 * left.x < x < 2 * right.x) { continue }
+
+    below = (y - 2 * left.y) * (right.x - left.x) - (x - 2 * left.x) * (right.y - left.y)
+    if below == 0 { return true }
+    if below > 0 { crossed += 1 }
+  }
+
+  crossed % 2 == 1
+}
+
+// Whether a pixel's center is inside a shape, or on its edge.
+pub fn keeps(shape: Shape, column: Int, row: Int) -> Bool {
+  (x, y) = (2 * column + 1, 2 * row + 1)
+  match shape {
+    :box(frame) =>
+      0 <= x - 2 * frame.left <= 2 * frame.width and 0 <= y - 2 * frame.top <= 2 * frame.height
+    :oval(frame) => {
+      (w, h) = (i128(frame.width), i128(frame.height))
+      (across, down) = ((x - 2 * frame.left - w) * h, (y - 2 * frame.top - h) * w)
+      across * across + down * down <= w * w * h * h
+    }
+    :outline(outline) => outline_holds(outline.points, x, y)
+  }
+}
 
 // The old rows or columns that go into one new one, from `first` on. The weights add up to 1.
 type Blend { first: Size, weights: List<F32> }
