@@ -1,5 +1,7 @@
 // Shapes for tests to draw. They're small, so that they often meet each other, a picture's sides
 // and the centers of its pixels.
+import random
+import ./picture { Picture }
 import ./shapes { Outline, Point, Rectangle, Shape }
 
 pub type Place = Int where -3 <= it <= 14
@@ -17,4 +19,16 @@ pub fn SmallShape.shape(self) -> Shape {
     :oval(left, top, width, height) => :oval(Rectangle { left, top, width, height })
     :outline(corners) => :outline(Outline { points: corners.map(((x, y)) => Point { x, y }) })
   }
+}
+
+// A picture of random shades, with some shapes on it.
+pub data Scene { width: Side, height: Side, seed: u64, marked: List<SmallShape> }
+  where 1 <= marked.size <= 4
+
+pub fn Scene.shapes(self) -> List<Shape> { @marked.map(small => small.shape()) }
+
+pub fn Scene.picture(self) -> Picture {
+  var rng = random.new(@seed)
+  pixels = List.filled_by(@width * @height, _ => u8(rng.below(256)))
+  Picture { width: @width, height: @height, pixels }
 }

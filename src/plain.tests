@@ -35,6 +35,26 @@ pub fn keeps(shape: Shape, column: Int, row: Int) -> Bool {
   }
 }
 
+// A trimmed picture, and whether each of its pixels is kept.
+pub data Pet { picture: Picture, is_kept: List<Bool> }
+
+pub fn cut_out(source: Picture, marked: [Shape]) -> Pet? {
+  kept = List
+    .filled_by(source.pixels.size, at => (at % source.width, at / source.width))
+    .filter(((x, y)) => marked.any(shape => keeps(shape, x, y)))
+  (xs, ys) = (kept.map(pixel => pixel.0), kept.map(pixel => pixel.1))
+  (left, top, right, bottom) = (try xs.min(), try ys.min(), try xs.max(), try ys.max())
+  (width, height) = (right - left + 1, bottom - top + 1)
+
+  var pixels = List.filled(width * height, white), is_kept = List.filled(width * height, false)
+  for (x, y) in kept {
+    pixels[(y - top) * width + x - left] = source.row(y)[x]
+    is_kept[(y - top) * width + x - left] = true
+  }
+
+  Pet { picture: Picture { width, height, pixels }, is_kept }
+}
+
 // The old rows or columns that go into one new one, from `first` on. The weights add up to 1.
 type Blend { first: Size, weights: List<F32> }
 

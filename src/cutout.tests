@@ -1,0 +1,34 @@
+import ./drawn { Scene }
+import ./plain
+import ./shapes { Rectangle }
+
+fn box(left: Int, top: Int, width: Int, height: Int) -> Shape {
+  :box(Rectangle { left, top, width, height })
+}
+
+test "runs that overlap or touch are joined, and what's off the picture is dropped" {
+  marked = [box(8, 0, 9, 1), box(1, 0, 1, 1), box(-2, 0, 6, 1), box(4, 0, 1, 1), box(-9, 0, 9, 1)]
+  expect kept_runs(marked, 0, 10) == [Run { from: 0, to: 5 }, Run { from: 8, to: 10 }]
+}
+
+test "shapes that only touch the picture keep nothing" {
+  marked = [box(-5, 0, 5, 9), box(0, -5, 9, 5), box(4, 0, 1, 1), box(0, 3, 1, 1)]
+  expect Cutout.of(marked, 4, 3) is none
+  expect Cutout.of([box(0, -9, 1, 1)], 4, 3) is none
+}
+
+test "a cutout, and any part of it, has the plain version's pixels" (scene: Scene, a: u8, b: u8) {
+  (source, marked) = (scene.picture(), scene.shapes())
+  found = Cutout.of(marked, source.width, source.height)
+  expected = plain.cut_out(source, marked) else {
+    expect found is none
+    return
+  }
+
+  pet = found else panic("some pixels are kept")
+  expect (pet.width, pet.height) == (expected.picture.width, expected.picture.height)
+  (size, start) = (pet.width * pet.height, Int(a) % (pet.width * pet.height))
+  for (from, to) in [(0, size), (start, start + b)] {
+    expect pet.part(from, to, (i, j) => source.part(i, j)) == expected.picture.part(from, to)
+  }
+}
