@@ -31,8 +31,12 @@ fn ends(counts: Tally, outliers: Int) -> (Int, Int) {
 }
 
 // The darkest and the lightest hundredth of the pixels don't count, so that a speck or a glint
-// can't flatten the rest.
-fn extremes(counts: Tally) -> (Int, Int) { ends(counts, counts.sum() / 100) }
+// can't flatten the rest. With no pixels to go by, they're black and white, which stretches
+// nothing.
+fn extremes(counts: Tally) -> (Int, Int) {
+  total = counts.sum()
+  if total == 0 { (0, white) } else { ends(counts, total / 100) }
+}
 
 // Only the ends of a tally matter, and counting is slow. So all the shades that are strictly
 // between `dark` and `light` may be counted as one of them.

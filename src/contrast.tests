@@ -32,6 +32,10 @@ test "a picture that's nearly one shade is left as it is" {
   expect inks([250, 255]) == [2, 0]
 }
 
+test "nothing is stretched if no pixel counts" {
+  expect curve_for(tally_of([]), 1.8, 100) == curve_for(tally_of([0, 255]), 1.8, 100)
+}
+
 test "a lighter shade never gets more ink, and white gets none" (
   first: u8,
   rest: List<u8>,

@@ -76,3 +76,21 @@ pub fn Cutout.part<E>(
   pixels.grow_to(to - from, 0)
   pixels
 }
+
+// The old row or column that a new one's center falls on. A border belongs to the later one.
+fn under_center(at: Size, old_size: Size, new_size: Size) -> Size {
+  (2 * at + 1) * old_size / (2 * new_size)
+}
+
+// The first new row or column whose center falls on `old_at`, or after it.
+fn first_centered_from(old_at: Size, old_size: Size, new_size: Size) -> Size {
+  (2 * old_at * new_size - old_size).ceil_div(2 * old_size)
+}
+
+// With the cutout scaled to this size, the pixels of row `y` whose centers fall on kept ones.
+pub fn Cutout.counted_runs(self, y: Size, width: Size, height: Size) -> List<Run> {
+  @kept[@top + under_center(y, @height, height)].map(run => Run {
+    from: first_centered_from(run.from - @left, @width, width),
+    to: first_centered_from(run.to - @left, @width, width),
+  })
+}

@@ -32,3 +32,29 @@ test "a cutout, and any part of it, has the plain version's pixels" (scene: Scen
     expect pet.part(from, to, (i, j) => source.part(i, j)) == expected.picture.part(from, to)
   }
 }
+
+test "a center on a border falls on the pixel to the right, or below" {
+  pet = Cutout.of([box(0, 0, 1, 1), box(1, 1, 1, 1)], 2, 2) else panic("two are kept")
+  expect pet.counted_runs(0, 1, 1) == [Run { from: 0, to: 1 }]
+
+  others = Cutout.of([box(0, 0, 2, 1), box(0, 0, 1, 2)], 2, 2) else panic("three are kept")
+  expect others.counted_runs(0, 1, 1).all(run => run.from == run.to)
+}
+
+type NewSide = Int where 1 <= it <= 30
+
+test "a scaled pixel is counted once if the plain version counts it, and otherwise never" (
+  scene: Scene,
+  width: NewSide,
+  height: NewSide,
+) {
+  expected = plain.cut_out(scene.picture(), scene.shapes()) else return
+  pet = Cutout.of(scene.shapes(), scene.width, scene.height) else panic("some pixels are kept")
+  for y in 0..height {
+    runs = pet.counted_runs(y, width, height)
+    expect runs.all(run => 0 <= run.from <= run.to <= width)
+    for x in 0..width {
+      expect runs.count(run => run.from <= x < run.to) == Int(expected.counts(x, y, width, height))
+    }
+  }
+}

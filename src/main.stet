@@ -284,7 +284,7 @@ fn type_picture<E: Copy>(
 ) -> List<Text> {
   claim if succeeds { go_with_preview(result, palette.keys, options.paper()) }
 
-  page = Page(width, height, options.paper(), options.gamma, palette.black(), read_part)
+  page = Page(width, height, none, options.paper(), options.gamma, palette.black(), read_part)
   save_portrait(options, page, palette, read_part) catch io.Error(e) {
     fail Failure.write_failed("can't save the preview: {e}")
   }

@@ -101,6 +101,19 @@ pub fn resize(source: Picture, width: Size, height: Size) -> Picture {
   Picture { width, height, pixels }
 }
 
+// Walks along the old pixels, until one ends after the new pixel's center.
+fn old_pixel_under(at: Int, old_size: Size, new_size: Size) -> Int {
+  var old_at = 0
+  while 2 * (old_at + 1) * new_size <= (2 * at + 1) * old_size { old_at += 1 }
+  old_at
+}
+
+// Whether a pixel counts, once the pet has been scaled to this size.
+pub fn Pet.counts(self, x: Int, y: Int, width: Size, height: Size) -> Bool {
+  old_x = old_pixel_under(x, @picture.width, width)
+  @is_kept[old_pixel_under(y, @picture.height, height) * @picture.width + old_x]
+}
+
 // Returns the shades to treat as black and as white. The darkest and the lightest hundredth of the
 // pixels don't count, so that a speck or a glint can't flatten the rest.
 fn extremes(source: Picture) -> (Int, Int) {

@@ -3,6 +3,7 @@ part proofs/portrait
 
 import cores
 import ./contrast { Curve, Gamma, Middle, Tally }
+import ./cutout { Cutout }
 import ./font { Key }
 import ./palette { Pair, Palette, is_best }
 import ./patch
@@ -59,10 +60,11 @@ const band_strips = band_lines * patch.height / strip_height
 const sample_step = 16
 
 // Here and below, `read_part` does what `Picture.part` does, so that the picture needn't be in
-// memory. It's called on all cores.
+// memory. It's called on all cores. If the picture is a cutout, `pet` says which shades count.
 pub fn Page.new<E: Copy>(
   width: Size,
   height: Size,
+  pet: Cutout?,
   paper: Grid,
   gamma: Gamma,
   black: u8,
@@ -81,8 +83,11 @@ pub fn Page.new<E: Copy>(
   middle = Middle.guess(strips.sample(scaled))
 
   var page = Page { grid, scaler, kept: if keeps_strips { scaled } else { none }, curve: [0; 256] }
-  var counts = page.tally(middle, read_part)
-  if not middle.can_be_lumped(counts) { counts = page.tally(contrast.no_middle, read_part) }
+  var counts = page.tally(pet, middle, read_part)
+  if pet is none and not middle.can_be_lumped(counts) {
+    counts = page.tally(pet, contrast.no_middle, read_part)
+  }
+
   page.curve = contrast.curve_for(counts, gamma, black)
   page
 }
@@ -128,16 +133,27 @@ inline fn Page.with_strips<R: Owned, E>(
   use(scaled)
 }
 
+// Only a whole picture's middle shades are lumped. A pet's are each counted as themselves.
 fn Page.tally<E: Copy>(
   self,
+  pet: Cutout?,
   middle: Middle,
   read_part: concurrent fn(Size, Size) -> List<u8> fails E,
 ) -> Tally {
+  (width, height) = (@grid.columns * patch.width, @grid.lines * patch.height)
   parts = cores.map(@bands(), first_line => @with_strips(first_line, read_part, scaled => {
     var counts = [0; 256]
     for at, strip in scaled {
-      rows_left = (@grid.lines - first_line) * patch.height - at * strip_height
-      strips.add_shades(edit counts, strip.blocks, min(rows_left, strip_height), middle)
+      top = first_line * patch.height + at * strip_height
+      rows = min(height - top, strip_height)
+      if pet is some(cut) {
+        for row in 0..rows {
+          runs = cut.counted_runs(top + row, width, height)
+          strips.add_runs(edit counts, strip.blocks, row, runs)
+        }
+      } else {
+        strips.add_shades(edit counts, strip.blocks, rows, middle)
+      }
     }
 
     counts

@@ -1,3 +1,4 @@
+import ./drawn { Scene }
 import ./font { Key }
 import ./keyboard
 import ./patch { Patch }
@@ -10,6 +11,7 @@ fn compose(source: Picture, paper: Grid, gamma: Gamma, palette: Palette) -> Port
   scaled = Page(
     source.width,
     source.height,
+    none,
     paper,
     gamma,
     palette.black(),
@@ -128,4 +130,21 @@ test "the sample pet gets an exhaustive search's pairs, from all the usual keys"
   source = plain.resize(sample.pet(), 120, 160)
   keys = keyboard.usable_keys(keyboard.usual_keys, "")
   expect_exhaustive_choices(source, Grid { columns: 10, lines: 8 }, keys)
+}
+
+test "only the pet's shades are stretched" (scene: Scene) {
+  source = scene.picture()
+  expected = plain.cut_out(source, scene.shapes()) else return
+  pet = Cutout.of(scene.shapes(), source.width, source.height) else panic("some pixels are kept")
+  found = Page(pet.width, pet.height, pet, Grid { columns: 4, lines: 6 }, 1.8, 200, (from, to) => {
+    pet.part(from, to, (i, j) => source.part(i, j))
+  })
+
+  (width, height) = (found.grid.columns * 12, found.grid.lines * 20)
+  var pixels = List<u8>()
+  for at, shade in plain.resize(expected.picture, width, height).pixels {
+    if expected.counts(at % width, at / width, width, height) { pixels.push(shade) }
+  }
+
+  expect found.curve == plain.curve_for(Picture { width: pixels.size, height: 1, pixels }, 1.8, 200)
 }

@@ -3,6 +3,7 @@ import masks
 import ./contrast { Curve, Middle, Tally }
 import ./patch { Patch }
 import ./scaling { Block, Strip, strip_height }
+import ./shapes { Run }
 import ./tiles { Tiled }
 
 // The shade of a pixel, counting from the top left corner of the first strip.
@@ -70,6 +71,16 @@ pub simd fn add_shades(edit counts: Tally, strip: [Block], rows: Size, middle: M
   counts[dark] += at_dark
   counts[light] += at_light
   if lumped > 0 { counts[dark + 1] += lumped }
+}
+
+// Counts the shades in some runs of one of a strip's rows.
+pub fn add_runs(edit counts: Tally, strip: [Block], row: Size, runs: [Run]) {
+  start = row * scaling.block_width
+  for run in runs {
+    for x in run.from..run.to {
+      counts[strip[x / scaling.block_width][start + x % scaling.block_width]] += 1
+    }
+  }
 }
 
 spec fn is_cut_up_to(tiled: Tiled, strips: [Strip], line: Int, column: Int, size: Int) -> Bool {
