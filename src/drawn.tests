@@ -6,18 +6,18 @@ import ./shapes { Outline, Point, Rectangle, Shape }
 
 pub type Place = Int where -3 <= it <= 14
 pub type Side = Int where 1 <= it <= 14
-pub type Corners = List<(Place, Place)> where 3 <= it.size <= 8
 
 pub type SmallShape =
   | box(Place, Place, Side, Side)
   | oval(Place, Place, Side, Side)
-  | outline(Corners)
+  | outline([(Place, Place); 3], List<(Place, Place)>)
 
 pub fn SmallShape.shape(self) -> Shape {
   match self {
     :box(left, top, width, height) => :box(Rectangle { left, top, width, height })
     :oval(left, top, width, height) => :oval(Rectangle { left, top, width, height })
-    :outline(corners) => :outline(Outline { points: corners.map(((x, y)) => Point { x, y }) })
+    :outline(three, more) =>
+      :outline(Outline { points: (more + three).map(((x, y)) => Point { x, y }) })
   }
 }
 
