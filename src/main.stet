@@ -7,6 +7,7 @@ import io
 import system
 import unicode
 import ./contrast { Gamma }
+import ./cutout { Cutout }
 import ./font { Key }
 import ./instructions
 import ./keyboard
@@ -16,13 +17,22 @@ import ./picture { Picture }
 import ./png
 import ./portrait { Columns, Grid, Lines, Page }
 import ./sample
+import ./shapes { Outline, Rectangle, Shape }
 import ./sheet { Band, Sheet, are_right }
 
 // Prints instructions for typing a pet's portrait, and saves a preview of it.
+//
+// To leave out the room, mark the pet with any mix of shapes. A pixel is kept if its center is in a
+// shape or on its edge. The rest is left bare or trimmed off, and doesn't affect the shading. A
+// shape's numbers count the picture's pixels, right and down from 0,0 at its top left corner.
+// They're whole, from -1000000 to 1000000, and W and H are at least 1. The sample is 384 by 496.
 data Options {
   picture: cli.File?,          // a grayscale picture, in the PGM format
   sample: Bool,                // use Biscuit, the built-in beagle, in place of a picture
   preview: cli.File?,          // where to save the preview, as a PNG (default: preview.png)
+  box: List<Rectangle>,        // keep a rectangle, W wide and H tall, with its top left at X,Y
+  oval: List<Rectangle>,       // keep the ellipse that just fills that rectangle
+  outline: List<Outline>,      // keep what's inside a loop of three or more points
   keys: List<cli.AnyText>,     // keys that your machine has (default: letters, digits, usual signs)
   without: List<cli.AnyText>,  // keys that are missing or broken
   columns: Columns = 80,       // the most characters across the page
@@ -33,6 +43,9 @@ data Options {
 Options is cli.Cli {
   picture as "PICTURE",
   preview as "-p --preview FILE",
+  box as "--box X,Y,W,H",
+  oval as "--oval X,Y,W,H",
+  outline as "--outline 'X,Y X,Y X,Y ...'",
   keys as "-k --keys KEYS",
   without as "--without KEYS"
 }
@@ -44,6 +57,12 @@ fn Options.preview_path(self) -> Path {
 }
 
 fn Options.paper(self) -> Grid { Grid { columns: @columns, lines: @lines } }
+
+fn Options.shapes(self) -> List<Shape> {
+  @box.map(frame => Shape.box(frame))
+    + @oval.map(frame => Shape.oval(frame))
+    + @outline.map(outline => Shape.outline(outline))
+}
 
 // Each holds the message for the user.
 type Failure = bad_input(Text) | write_failed(Text)
@@ -275,6 +294,27 @@ fn save_portrait<E: Copy>(
   texts
 }
 
+// Returns none if there are no shapes, and so the whole picture is typed.
+fn find_pet(marked: [Shape], width: Size, height: Size) -> Cutout? {
+  if marked.is_empty() { return none }
+
+  pet = Cutout.of(marked, width, height) else fail Failure.bad_input(
+    "the shapes keep no pixel of the picture, which is {width} by {height}"
+  )
+
+  pet
+}
+
+// A part of what's typed, which is the pet if it's marked, and otherwise the whole picture.
+fn typed_part<E>(
+  pet: Cutout?,
+  from: Size,
+  to: Size,
+  read_part: fn(Size, Size) -> List<u8> fails E,
+) -> List<u8> {
+  if pet is some(cut) { cut.part(from, to, read_part) } else { read_part(from, to) }
+}
+
 fn type_picture<E: Copy>(
   options: Options,
   palette: Palette,
@@ -284,8 +324,23 @@ fn type_picture<E: Copy>(
 ) -> List<Text> {
   claim if succeeds { go_with_preview(result, palette.keys, options.paper()) }
 
-  page = Page(width, height, none, options.paper(), options.gamma, palette.black(), read_part)
-  save_portrait(options, page, palette, read_part) catch io.Error(e) {
+  pet = find_pet(options.shapes(), width, height)
+  page = Page(
+    pet?.width else width,
+    pet?.height else height,
+    pet,
+    options.paper(),
+    options.gamma,
+    palette.black(),
+    (from, to) => typed_part(pet, from, to, read_part),
+  )
+
+  save_portrait(
+    options,
+    page,
+    palette,
+    (from, to) => typed_part(pet, from, to, read_part),
+  ) catch io.Error(e) {
     fail Failure.write_failed("can't save the preview: {e}")
   }
 }
@@ -395,8 +450,31 @@ fn run(options: Options) {
   }
 }
 
+// Without quotes, a shape that has spaces falls apart into words, which look like extra pictures or
+// unknown options. Then it's the shape that the message should be about.
+fn blame_split_shape(take e: cli.Error) -> cli.Error {
+  if e.reason is not (:too_many | :unknown_option) { return e }
+
+  var words = Env.args().map(arg => "{arg}").reversed()
+  while words.pop() is some(word) and word != "--" {
+    (option, joined_value) = word.cut('=')
+    if option is not ("--box" | "--oval" | "--outline" | "-k" | "--keys" | "--without") { continue }
+
+    value = joined_value else words.pop() else ""
+    misfit = match option {
+      "--box" | "--oval" if Rectangle.read(value) is none => Rectangle.misfit
+      "--outline" if Outline.read(value) is none => Outline.misfit
+      else => continue
+    }
+
+    return cli.invalid("petportrait", system.unquoted_line("{option} {misfit}"))
+  }
+
+  e
+}
+
 fn main() -> u8 {
-  options = cli.read<Options>("petportrait") catch e { return cli.report(e) }
+  options = cli.read<Options>("petportrait") catch e { return cli.report(blame_split_shape(e)) }
   run(options) catch failure {
     (exit_code, message) = match failure {
       :bad_input(message) => (u8(2), message)
