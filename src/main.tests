@@ -1,9 +1,11 @@
 // These tests run the real main on a simulated machine.
 import file_details
+import random
 import shlex
 import sim
 import system { FakeDisk }
 import server/scenarios { CommandResult, read_file, read_file_bytes, run_command, start_command }
+import ./drawn { Scene }
 import ./plain
 import ./typist
 
@@ -956,5 +958,92 @@ test "damage to a picture is refused, even outside the shapes" with scenarios {
     for box in ["0,0,6,5", "50,50,1,1"] {
       expect_refusal("pet.pgm --box {box}", "can't read the picture: {problem.message}")
     }
+  })
+}
+
+// Each is read in its own way. Only the first is read in parts.
+type Form = binary | binary_and_line_break | sixteen_bits | decimal
+
+fn Form.encode(self, source: Picture) -> List<u8> {
+  size = "{source.width} {source.height}"
+  match self {
+    :binary => concat(["P5 {size} 255\n", source.pixels])
+    :binary_and_line_break => concat(["P5 {size} 255\n", source.pixels, "\n"])
+    :sixteen_bits => concat(["P5 {size} 65535\n", source.pixels.flat_map(shade => [shade, shade])])
+    :decimal => concat(["P2 {size} 255\n", source.pixels.map(shade => "{shade}\n").join("")])
+  }
+}
+
+fn as_options(marked: [Shape]) -> Text {
+  marked
+    .map(shape => match shape {
+      :box(frame) => "--box {frame}"
+      :oval(frame) => "--oval={frame}"
+      :outline(outline) => "--outline '{outline}'"
+    })
+    .join(" ")
+}
+
+fn type_marked(source: Picture, form: Form, marked: [Shape]) -> Outcome {
+  scenarios.write_file("pet.pgm", form.encode(source))
+  scenarios.write_file("preview.png", old_preview)
+  printed = run_command("pet.pgm {as_options(marked)} -k M/._o --without o --columns 4 --lines 5")
+  Outcome { printed, preview: read_file_bytes("preview.png"), files: file_names() }
+}
+
+test "nothing outside the shapes affects the portrait, nor does their order or the file's form" (
+  scene: Scene,
+  room_seed: u64,
+  forms: [Form; 2],
+) with scenarios {
+  set_time_limit(120s)
+  (source, marked) = (scene.picture(), scene.shapes())
+  var rng = random.new(room_seed)
+  pixels = List.filled_by(source.pixels.size, at => {
+    is_kept = marked.any(shape => plain.keeps(shape, at % source.width, at / source.width))
+    if is_kept { source.pixels[at] } else { u8(rng.below(256)) }
+  })
+
+  with_tool(() => {
+    outcome = type_marked(source, forms[0], marked)
+    expect outcome.printed.exit_code == if plain.cut_out(source, marked) is none { 2 } else { 0 }
+    expect type_marked(Picture { ..source, pixels }, forms[1], marked.reversed()) == outcome
+  })
+}
+
+test "a single box gives what a file of just its pixels gives" (
+  scene: Scene,
+  corner: (drawn.Place, drawn.Place),
+  size: (drawn.Side, drawn.Side),
+  form: Form,
+) with scenarios {
+  set_time_limit(120s)
+  marked = [Shape.box(Rectangle { left: corner.0, top: corner.1, width: size.0, height: size.1 })]
+  cropped = plain.cut_out(scene.picture(), marked) else return
+  with_tool(() => {
+    outcome = type_marked(scene.picture(), form, marked)
+    expect outcome.printed.exit_code == 0
+    expect outcome == type_marked(cropped.picture, form, [])
+  })
+}
+
+test "with shapes too, the owner's keys and paper are enough to type the preview" (scene: Scene)
+    with scenarios {
+  set_time_limit(120s)
+  if plain.cut_out(scene.picture(), scene.shapes()) is none { return }
+
+  with_tool(() => {
+    outcome = type_marked(scene.picture(), :binary, scene.shapes())
+    typed = typist.follow(outcome.printed.stdout)
+    expect outcome.preview == plain.png(typed.paper)
+    expect typed.pressed.all(key => "M/._ ".has(key))
+    expect typed.paper.width <= 12 * 4 and typed.paper.height <= 20 * 5
+  })
+}
+
+test "and the preview replaces neither the picture nor a file that isn't a PNG" with scenarios {
+  with_tool(() => {
+    expect_refusal("raw.pgm --oval 0,0,2,5 -p raw.pgm", "the preview would overwrite the picture")
+    expect_refusal("raw.pgm --oval 0,0,2,5 -p pet.pgm", not_a_png("pet.pgm"))
   })
 }

@@ -5,6 +5,7 @@ import ./patch { Patch }
 import ./picture { Picture }
 import ./plain
 import ./sample
+import ./shapes { Rectangle, Shape }
 import ./typist
 
 fn compose(source: Picture, paper: Grid, gamma: Gamma, palette: Palette) -> Portrait {
@@ -89,16 +90,20 @@ fn exhaustive_choices(keys: [u8], targets: [Patch]) -> List<Pair> {
   })
 }
 
-// The picture has to be just the grid's size, so that it isn't scaled.
-fn expect_exhaustive_choices(source: Picture, grid: Grid, keys: [Key]) {
-  palette = Palette(keys)
-  curve = plain.curve_for(source, 1.8, palette.black())
+// Here and below, the picture has to be just the grid's size, so that it isn't scaled.
+fn patches_of(source: Picture, grid: Grid, curve: Curve) -> List<Patch> {
   var targets = List.filled(grid.columns * grid.lines, patch.blank)
   for at, shade in source.pixels {
     (x, y) = (at % source.width, at / source.width)
     targets[y / 20 * grid.columns + x / 12][y % 20 * 12 + x % 12] = curve[shade]
   }
 
+  targets
+}
+
+fn expect_exhaustive_choices(source: Picture, grid: Grid, keys: [Key]) {
+  palette = Palette(keys)
+  targets = patches_of(source, grid, plain.curve_for(source, 1.8, palette.black()))
   expect compose(source, grid, 1.8, palette).pairs == exhaustive_choices(keys, targets)
 }
 
@@ -132,19 +137,45 @@ test "the sample pet gets an exhaustive search's pairs, from all the usual keys"
   expect_exhaustive_choices(source, Grid { columns: 10, lines: 8 }, keys)
 }
 
-test "only the pet's shades are stretched" (scene: Scene) {
-  source = scene.picture()
-  expected = plain.cut_out(source, scene.shapes()) else return
-  pet = Cutout.of(scene.shapes(), source.width, source.height) else panic("some pixels are kept")
-  found = Page(pet.width, pet.height, pet, Grid { columns: 4, lines: 6 }, 1.8, 200, (from, to) => {
+// Returns how many of the scaled pixels count.
+fn expect_plain_portrait(source: Picture, marked: [Shape], paper: Grid) -> Int? {
+  expected = try plain.cut_out(source, marked)
+  pet = Cutout.of(marked, source.width, source.height) else panic("some pixels are kept")
+  palette = Palette(keyboard.usable_keys("M/.", ""))
+  found = Page(pet.width, pet.height, pet, paper, 1.8, 200, (from, to) => {
     pet.part(from, to, (i, j) => source.part(i, j))
   })
 
   (width, height) = (found.grid.columns * 12, found.grid.lines * 20)
+  scaled = plain.resize(expected.picture, width, height)
   var pixels = List<u8>()
-  for at, shade in plain.resize(expected.picture, width, height).pixels {
+  for at, shade in scaled.pixels {
     if expected.counts(at % width, at / width, width, height) { pixels.push(shade) }
   }
 
-  expect found.curve == plain.curve_for(Picture { width: pixels.size, height: 1, pixels }, 1.8, 200)
+  // A picture of black and white isn't stretched.
+  counted: List<u8> = if pixels.is_empty() { [0, white] } else { pixels }
+  curve = plain.curve_for(Picture { width: counted.size, height: 1, pixels: counted }, 1.8, 200)
+  expect found.curve == curve
+
+  pairs = found.bands().flat_map(line => {
+    found.band(line, palette, (from, to) => pet.part(from, to, (i, j) => source.part(i, j))).pairs
+  })
+
+  expect pairs == exhaustive_choices(palette.keys, patches_of(scaled, found.grid, curve))
+  pixels.size
+}
+
+test "only the pet's shades are stretched, and each patch gets its closest pair" (scene: Scene) {
+  _ = expect_plain_portrait(scene.picture(), scene.shapes(), Grid { columns: 4, lines: 6 })
+}
+
+test "so it is when the pet is shrunk, even if no scaled pixel falls on it" {
+  pixels = List.filled_by(120 * 200, at => u8(40 + at % 120 / 2 + at / 120 / 4))
+  (source, paper) = (Picture { width: 120, height: 200, pixels }, Grid { columns: 2, lines: 2 })
+  oval = Shape.oval(Rectangle { left: 3, top: 5, width: 110, height: 190 })
+  expect expect_plain_portrait(source, [oval], paper) is some(1..=959)
+
+  sides = [0, 119].map(left => Shape.box(Rectangle { left, top: 0, width: 1, height: 200 }))
+  expect expect_plain_portrait(source, sides, paper) == 0
 }
