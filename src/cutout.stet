@@ -47,10 +47,8 @@ pub fn Cutout.of(marked: [Shape], width: Size, height: Size) -> Cutout? {
   Cutout { left, top, width: right - left, height: bottom - top, picture_width: width, kept }
 }
 
-// Here and below, `read_part` does what `Picture.part` does for the whole picture.
-fn Cutout.row<E>(self, y: Size, read_part: fn(Size, Size) -> List<u8> fails E) -> List<u8> {
-  start = (@top + y) * @picture_width + @left
-  shades = read_part(start, start + @width)
+// One of the cutout's rows, from the same pixels of the picture.
+fn Cutout.row(self, y: Size, shades: [u8]) -> List<u8> {
   var row = List.filled(@width, white)
   for run in @kept[@top + y] {
     (from, to) = (run.from - @left, run.to - @left)
@@ -60,17 +58,25 @@ fn Cutout.row<E>(self, y: Size, read_part: fn(Size, Size) -> List<u8> fails E) -
   row
 }
 
-// Like `Picture.part`.
+// Like `Picture.part`, which `read_part` does for the whole picture. That's called just once, since
+// a read for each row is slow if they're short.
 pub fn Cutout.part<E>(
   self,
   from: Size,
   to: Size,
   read_part: fn(Size, Size) -> List<u8> fails E,
 ) -> List<u8> {
-  (first, end) = (from / @width, min(to.ceil_div(@width), @height))
+  first = from / @width
+  rows = min(to.ceil_div(@width), @height) - first
+  start = (@top + first) * @picture_width + @left
+  shades = read_part(start, start + rows * @picture_width)
+
   var pixels = List<u8>()
   pixels.reserve(to - from + 2 * @width)
-  for y in first..end { pixels.extend(@row(y, read_part)) }
+  for y in 0..rows {
+    pixels.extend(@row(first + y, shades[y * @picture_width..][..@width]))
+  }
+
   pixels.remove_range(0, from % @width)
   pixels.truncate(to - from)
   pixels.grow_to(to - from, 0)
