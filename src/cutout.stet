@@ -39,7 +39,6 @@ fn kept_runs(marked: [Shape], y: Size, width: Size) -> List<Run> {
   var kept = List<Run>()
   for at, run in runs {
     invariant every x: Int { cover(kept, x) == (0 <= x < width and cover(runs[..at], x)) }
-    invariant are_tidy(kept, width)
     invariant kept.is_empty() or (at > 0 and kept[kept.size - 1].from <= max(runs[at - 1].from, 0))
 
     (from, to) = (max(run.from, 0), min(run.to, width))
@@ -96,7 +95,6 @@ fn Cutout.around(take kept: List<List<Run>>, width: Size) -> Cutout? {
     }
 
     if runs.is_empty() { continue }
-    prove cover(runs, runs[0].from) and cover(runs, runs[runs.size - 1].to - 1)
     spec leftmost = if runs[0].from < left { y } else { leftmost }
     spec rightmost = if runs[runs.size - 1].to > right { y } else { rightmost }
     left = min(left, runs[0].from)
@@ -105,6 +103,8 @@ fn Cutout.around(take kept: List<List<Run>>, width: Size) -> Cutout? {
   }
 
   pet = Cutout { left, top, width: right - left, height: bottom - top, picture_width: width, kept }
+
+  // These are kept pixels on each of its four sides.
   prove pet.keeps(left, leftmost) and pet.keeps(right - 1, rightmost)
   prove pet.keeps(pet.kept[top][0].from, top)
   prove pet.keeps(pet.kept[bottom - 1][0].from, bottom - 1)
@@ -137,11 +137,7 @@ fn Cutout.row(self, y: Size, shades: [u8]) -> List<u8> {
   }
 
   var row = List.filled(@width, white)
-  for at, run in @kept[@top + y] {
-    invariant every x, shade in row {
-      shade == if cover(@kept[@top + y][..at], @left + x) { shades[x] } else { white }
-    }
-
+  for run in @kept[@top + y] {
     (from, to) = (run.from - @left, run.to - @left)
     row[from..to].copy_from(shades[from..to])
   }

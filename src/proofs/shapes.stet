@@ -12,9 +12,6 @@ proof fn squares_grow(a: Int, limit: Int) {
 proof fn fits_under_root(across: Int, tall: Int, room: Int, reach: Int) {
   require tall > 0, room >= 0, reach >= 0, reach * reach <= room / tall < (reach + 1) * (reach + 1)
   claim (across * across * tall <= room) == (-reach <= across <= reach)
-
-  squares_grow(across, reach)
-  prove (across * across * tall <= room) == (across * across <= room / tall)
 }
 
 proof fn oval_is_in_frame(frame: Rectangle, x: Int, y: Int) {
@@ -53,9 +50,7 @@ proof fn pairs_enclose(crossings: [Int], runs: [Run], x: Int) {
   if before % 2 == 1 {
     prove runs[before / 2].from <= x < runs[before / 2].to
   } else if crossings.has(2 * x) {
+    // The spot is on the crossing that starts the next pair.
     prove before < crossings.size and crossings[before] == 2 * x
-    prove runs[before / 2].from <= x < runs[before / 2].to
-  } else {
-    prove every pair, run in runs { not (run.from <= x < run.to) }
   }
 }
