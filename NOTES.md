@@ -1,7 +1,9 @@
 # Notes
 
 ## Open questions
-None.
+- Should a caption be allowed a key that's missing or broken? Its ticket doesn't say. Rule 3 forbids
+  pressing that key, and rule 10 forbids changing the caption, so for now the run is refused. With
+  the usual keys, that includes `Rex <3`.
 
 ## Rules that must always hold
 1. Each patch of my picture gets exactly the pair that trying every pair would pick, ties included.
@@ -16,8 +18,12 @@ None.
 8. Nothing outside my shapes affects the portrait. Two pictures that differ only in pixels that
    aren't kept give the same instructions and preview.
 9. A single box gives just what a file holding only its pixels gives.
+10. The caption reads just as I wrote it, apart from spaces at its ends.
+11. Above a caption's two lines, the portrait is just what I'd get with no caption and two fewer
+    `--lines`.
 
 Rules 1 to 7 hold with shapes too, so damage to a picture is refused even if it's outside them.
+Rules 2 to 4 cover a caption's lines too.
 
 ## Other rules
 - Every machine has a space bar, listed or not, and can return its carriage without feeding the
@@ -37,6 +43,11 @@ Rules 1 to 7 hold with shapes too, so damage to a picture is refused even if it'
   Unicode calls so, and is allowed only between and around an outline's points.
 - An outline may repeat a point, or have no area. It still keeps the pixels whose centers are on it.
 - If a picture is malformed and the shapes keep none of it, the message is about the picture.
+- Only plain spaces are dropped from a caption's ends. A tab, a line break or any other kind of space
+  is refused there too. So is a character that only looks like a key, such as the Kelvin sign.
+- Only the last `--caption` is checked. If it's empty or all spaces, there's no caption, and
+  `--lines` may be 1 or 2.
+- A caption's characters and `--lines` are checked before the picture is read, and its length after.
 - The picture's shades are stretched from bare paper to the darkest ink, leaving out its darkest and
   lightest hundredths. A picture that's nearly all one shade isn't stretched. With shapes, only the
   scaled pixels whose centers fall on kept pixels are counted, and if none does, nothing is
