@@ -6,6 +6,7 @@ import file_details
 import io
 import system
 import unicode
+import ./caption { Caption }
 import ./contrast { Gamma }
 import ./cutout { Cutout }
 import ./font { Key }
@@ -15,7 +16,7 @@ import ./palette { Palette }
 import ./pgm
 import ./picture { Picture }
 import ./png
-import ./portrait { Columns, Grid, Lines, Page }
+import ./portrait { Columns, Grid, Lines, Page, Portrait }
 import ./sample
 import ./shapes { Outline, Rectangle, Shape }
 import ./sheet { Band, Sheet, are_right }
@@ -26,6 +27,9 @@ import ./sheet { Band, Sheet, are_right }
 // shape or on its edge. The rest is left bare or trimmed off, and doesn't affect the shading. A
 // shape's numbers count the picture's pixels, right and down from 0,0 at its top left corner.
 // They're whole, from -1000000 to 1000000, and W and H are at least 1. The sample is 384 by 496.
+//
+// A caption adds a blank line and then its text, centered and bold. Both come out of --lines. It
+// can be as long as the portrait is wide, and can use only keys that your machine has.
 data Options {
   picture: cli.File?,          // a grayscale picture, in the PGM format
   sample: Bool,                // use Biscuit, the built-in beagle, in place of a picture
@@ -33,6 +37,7 @@ data Options {
   box: List<Rectangle>,        // keep a rectangle, W wide and H tall, with its top left at X,Y
   oval: List<Rectangle>,       // keep the ellipse that just fills that rectangle
   outline: List<Outline>,      // keep what's inside a loop of three or more points
+  caption: cli.AnyText?,       // text to type under the portrait, such as your pet's name
   keys: List<cli.AnyText>,     // keys that your machine has (default: letters, digits, usual signs)
   without: List<cli.AnyText>,  // keys that are missing or broken
   columns: Columns = 80,       // the most characters across the page
@@ -46,6 +51,7 @@ Options is cli.Cli {
   box as "--box X,Y,W,H",
   oval as "--oval X,Y,W,H",
   outline as "--outline 'X,Y X,Y X,Y ...'",
+  caption as "--caption TEXT",
   keys as "-k --keys KEYS",
   without as "--without KEYS"
 }
@@ -119,6 +125,21 @@ fn choose_keys(options: Options) -> List<Key> {
 
   proof same_members_sorted(keys, working_keys(options), (a, b) => a < b)
   keys
+}
+
+fn bad_caption(problem: caption.Problem) -> Failure { :bad_input("--caption {problem.message()}") }
+
+// How the paper is shared. The portrait gets as much of `room` as suits its shape.
+type Layout { room: Grid, caption: Caption? }
+
+fn choose_layout(options: Options, keys: [Key]) -> Layout {
+  {
+    text = Caption.read(options.caption?.text() else "", keys)
+    room = if text is none { options.paper() } else { caption.room_above(options.paper()) }
+    Layout { room, caption: text }
+  } catch problem {
+    fail bad_caption(problem)
+  }
 }
 
 // A device or a pipe isn't replaced by a save, so only a regular file counts.
@@ -234,20 +255,28 @@ spec fn go_with_preview(texts: [Text], keys: [Key], paper: Grid) -> Bool {
     and are_right(sheet.joined(texts), preview, keys, paper)
 }
 
+fn whole_grid(page: Page, below: Portrait?) -> Grid {
+  Grid { ..page.grid, lines: page.grid.lines + (below?.grid.lines else 0) }
+}
+
 type Output { target: Target, sheet: Sheet }
 
 // Works out the bands on all cores, and writes each to the preview while the later ones are made.
-// Returns the instructions too, in parts.
+// The caption's lines go `below` them. Returns the instructions too, in parts.
 fn fill<E: Copy>(
   take target: Target,
   page: Page,
+  below: Portrait?,
   palette: Palette,
   read_part: concurrent fn(Size, Size) -> List<u8> fails E,
 ) -> (Target, List<Text>) {
-  claim if succeeds { go_with_preview(result.1, palette.keys, page.grid) }
+  claim if succeeds {
+    go_with_preview(result.1, palette.keys, whole_grid(page, below))
+  }
+
   claim before Band.new(_, _, used, _) { used.keys == palette.keys }
 
-  (empty, start) = Sheet.start(page.grid)
+  (empty, start) = Sheet.start(whole_grid(page, below))
   target.add(start)
   var output = cores.fold(
     page.bands(),
@@ -256,6 +285,10 @@ fn fill<E: Copy>(
     first_line => Band(page, first_line, palette, read_part),
     (edit so_far, take band) => so_far.sheet.add(band, piece => so_far.target.add(piece)),
   )
+
+  if below is some(lines) {
+    output.sheet.add(Band.of(lines, page.grid.lines), piece => output.target.add(piece))
+  }
 
   (end, texts) = output.sheet.finish(proof_only(palette.keys))
   output.target.add(end)
@@ -266,17 +299,20 @@ fn fill<E: Copy>(
 fn save_portrait<E: Copy>(
   options: Options,
   page: Page,
+  below: Portrait?,
   palette: Palette,
   read_part: concurrent fn(Size, Size) -> List<u8> fails E,
 ) -> List<Text> {
-  claim if succeeds { go_with_preview(result, palette.keys, page.grid) }
+  claim if succeeds {
+    go_with_preview(result, palette.keys, whole_grid(page, below))
+  }
 
   refuse_to_overwrite(options)
   preview = options.preview_path()
   var texts = List<Text>()
   file_changes.save_by_writer(preview, (edit writer) => {
     (:file(filled), written) =
-      fill(:file(writer.take()), page, palette, read_part) else panic("it's a file")
+      fill(:file(writer.take()), page, below, palette, read_part) else panic("it's a file")
     (writer, texts) = (filled, written)
 
     // A file or a link may have been put there since the first check. Waiting for the disk is much
@@ -285,7 +321,7 @@ fn save_portrait<E: Copy>(
     refuse_to_overwrite(options)
   }) catch io.Error { reason: :invalid, .. } {
     (:device(contents), written) =
-      fill(:device([]), page, palette, read_part) else panic("it's a device")
+      fill(:device([]), page, below, palette, read_part) else panic("it's a device")
     refuse_to_overwrite(options)
     io.save(preview, contents)
     texts = written
@@ -317,6 +353,7 @@ fn typed_part<E>(
 
 fn type_picture<E: Copy>(
   options: Options,
+  layout: Layout,
   palette: Palette,
   width: Size,
   height: Size,
@@ -329,15 +366,17 @@ fn type_picture<E: Copy>(
     pet?.width else width,
     pet?.height else height,
     pet,
-    options.paper(),
+    layout.room,
     options.gamma,
     palette.black(),
     (from, to) => typed_part(pet, from, to, read_part),
   )
 
+  below = layout.caption?.centered(page.grid.columns) catch problem { fail bad_caption(problem) }
   save_portrait(
     options,
     page,
+    below,
     palette,
     (from, to) => typed_part(pet, from, to, read_part),
   ) catch io.Error(e) {
@@ -345,14 +384,27 @@ fn type_picture<E: Copy>(
   }
 }
 
-fn type_in_memory(options: Options, palette: Palette, source: Picture) -> List<Text> {
-  type_picture(options, palette, source.width, source.height, (from, to) => source.part(from, to))
+fn type_in_memory(
+  options: Options,
+  layout: Layout,
+  palette: Palette,
+  source: Picture,
+) -> List<Text> {
+  type_picture(
+    options,
+    layout,
+    palette,
+    source.width,
+    source.height,
+    (from, to) => source.part(from, to),
+  )
 }
 
-fn type_from_file(options: Options, palette: Palette, path: Path) -> List<Text> {
+fn type_from_file(options: Options, layout: Layout, palette: Palette, path: Path) -> List<Text> {
   source = RawFile.open(path)
   type_picture(
     options,
+    layout,
     palette,
     source.raw.width,
     source.raw.height,
@@ -361,12 +413,12 @@ fn type_from_file(options: Options, palette: Palette, path: Path) -> List<Text> 
 }
 
 // Saves the preview, and returns the instructions.
-fn type_portrait(options: Options, palette: Palette) -> List<Text> {
+fn type_portrait(options: Options, layout: Layout, palette: Palette) -> List<Text> {
   claim if succeeds { go_with_preview(result, palette.keys, options.paper()) }
 
-  file = options.picture else return type_in_memory(options, palette, sample.pet())
-  type_from_file(options, palette, file.path()) catch ReadWhole(_) {
-    type_in_memory(options, palette, read_picture(file.path()))
+  file = options.picture else return type_in_memory(options, layout, palette, sample.pet())
+  type_from_file(options, layout, palette, file.path()) catch ReadWhole(_) {
+    type_in_memory(options, layout, palette, read_picture(file.path()))
   }
 }
 
@@ -423,7 +475,7 @@ fn run(options: Options) {
   claim never uses Stdout except [print]
 
   // Rule 1 is proved for a palette's keys, and those are all of the owner's.
-  claim before fill(_, _, used, _) { used.keys == working_keys(options) }
+  claim before fill(_, _, _, used, _) { used.keys == working_keys(options) }
 
   // Rules 2, 3 and 4: following all that's printed gives the preview, and needs only the owner's
   // keys and paper.
@@ -439,10 +491,11 @@ fn run(options: Options) {
   }
 
   keys = choose_keys(options)
+  layout = choose_layout(options, keys)
   texts = if keys == palette.usual.keys {
-    type_portrait(options, palette.usual)
+    type_portrait(options, layout, palette.usual)
   } else {
-    type_portrait(options, Palette(keys))
+    type_portrait(options, layout, Palette(keys))
   }
 
   print(texts) catch e {
@@ -458,7 +511,10 @@ fn blame_split_shape(take e: cli.Error) -> cli.Error {
   var words = Env.args().map(arg => "{arg}").reversed()
   while words.pop() is some(word) and word != "--" {
     (option, joined_value) = word.cut('=')
-    if option is not ("--box" | "--oval" | "--outline" | "-k" | "--keys" | "--without") { continue }
+    if option is not ("--box" | "--oval" | "--outline" | "-k" | "--keys" | "--without"
+        | "--caption") {
+      continue
+    }
 
     value = joined_value else words.pop() else ""
     misfit = match option {

@@ -9,7 +9,7 @@ import ./png
 import ./portrait { Grid, Page, Portrait, band_lines }
 import ./typing { follow }
 
-// What a few lines of the portrait add to the instructions and to the preview.
+// What a few lines of the portrait, or a caption's, add to the instructions and to the preview.
 pub type Band {
   pub readonly first_line: Size,
   pub readonly text: Text,
@@ -24,7 +24,7 @@ pub spec fn strikes(text: [u8], typed: Portrait, first_line: Int) -> Bool {
     and every at, line in follow(text) { has_struck(line, first_line + at + 1, typed.line(at)) }
 }
 
-fn Band.of(typed: Portrait, first_line: Size) -> Band {
+pub fn Band.of(typed: Portrait, first_line: Size) -> Band {
   claim result.typed == typed and result.first_line == first_line
 
   (rows, text) = (typed.draw(), instructions.write(typed, first_line))
@@ -38,7 +38,10 @@ pub fn Band.new<E>(
   palette: Palette,
   read_part: fn(Size, Size) -> List<u8> fails E,
 ) -> Band {
-  claim if succeeds { result.is_part(page.grid, palette.keys, first_line) }
+  claim if succeeds { result.is_part(page.grid.columns, palette.keys, first_line) }
+  claim if succeeds {
+    result.end() == min(first_line + band_lines, page.grid.lines)
+  }
 
   // It's the band of the page that rule 1 is proved for.
   claim if succeeds {
@@ -53,14 +56,23 @@ pub fn Band.new<E>(
   Band.of(page.band(first_line, palette, read_part), first_line)
 }
 
-// Whether this is the part of a grid that starts at `first_line`, and has only these keys.
-pub spec fn Band.is_part(self, grid: Grid, keys: [Key], first_line: Int) -> Bool {
+pub spec fn Band.end(self) -> Int { @first_line + @typed.grid.lines }
+
+// Whether this is a part of a sheet that starts at `first_line`, and has only these keys.
+pub spec fn Band.is_part(self, columns: Int, keys: [Key], first_line: Int) -> Bool {
   opaque
 
   @first_line == first_line
-    and @typed.grid.columns == grid.columns
-    and @typed.grid.lines == min(grid.lines - first_line, band_lines)
+    and @typed.grid.columns == columns
     and every pair in @typed.pairs { is_typable(pair, keys) }
+}
+
+// The line that the first `count` bands end at.
+pub spec fn end_of(bands: [Band], count: Int) -> Int { bands.get(count - 1)?.end() else 0 }
+
+// Whether each band starts where the one before it ends, and has only these keys.
+pub spec fn are_stacked(bands: [Band], columns: Int, keys: [Key]) -> Bool {
+  every at, band in bands { band.is_part(columns, keys, end_of(bands, at)) }
 }
 
 pub spec fn joined(texts: [Text]) -> [u8] { texts.flat_map(text => text.bytes) }
@@ -71,7 +83,7 @@ pub spec fn can_be_typed(text: [u8], lines: Int, columns: Int, keys: [Key]) -> B
     and every at, line in follow(text) { line.can_be_typed(at + 1, columns, keys) }
 }
 
-// The bands of a portrait so far.
+// The bands of a portrait and its caption so far.
 pub type Sheet {
   texts: List<Text>,
   encoder: png.Encoder,
@@ -114,8 +126,8 @@ pub spec fn are_right(text: [u8], preview: png.Encoder, keys: [Key], paper: Grid
 
 // Returns the end of the preview's file, and the instructions in parts.
 pub fn Sheet.finish(take self, keys: ProofOnly<List<Key>>) -> (List<u8>, List<Text>) {
-  proved require @bands.size == (@grid.lines + band_lines - 1) / band_lines
-  proved require every at, band in @bands { band.is_part(@grid, keys, at * band_lines) }
+  proved require are_stacked(@bands, @grid.columns, keys)
+  proved require end_of(@bands, @bands.size) == @grid.lines
   claim last png.Encoder.finish(preview) returned _
     and are_right(joined(result.1), preview, keys, old @grid)
   claim follow(joined(result.1)) == (old @bands).flat_map(band => follow(band.text))

@@ -31,10 +31,10 @@ proof fn band_follows(before: [u8], text: [u8], typed: Portrait, first_line: Int
 
 proof fn bands_follow(heading: [u8], bands: [Band], grid: Grid, keys: [Key], count: Int) {
   require follow(heading).size == 0, 0 <= count <= bands.size
-  require every at, band in bands { band.is_part(grid, keys, at * band_lines) }
+  require are_stacked(bands, grid.columns, keys)
 
   spec text = heading + bands[..count].flat_map(band => band.text.bytes)
-  claim can_be_typed(text, min(count * band_lines, grid.lines), grid.columns, keys)
+  claim can_be_typed(text, end_of(bands, count), grid.columns, keys)
   claim typing.paper(follow(text), grid.columns) == bands[..count].flat_map(band => band.rows.bytes)
   claim follow(text) == bands[..count].flat_map(band => follow(band.text))
 
@@ -42,7 +42,7 @@ proof fn bands_follow(heading: [u8], bands: [Band], grid: Grid, keys: [Key], cou
     bands_follow(heading, bands, grid, keys, count - 1)
     (last, earlier) = (bands[count - 1], bands[..count - 1])
     before = heading + earlier.flat_map(band => band.text.bytes)
-    prove last.is_part(grid, keys, (count - 1) * band_lines)
+    prove last.is_part(grid.columns, keys, end_of(bands, count - 1))
     band_follows(before, last.text, last.typed, last.first_line, keys)
     typing.parts_join(before, last.text)
   }
