@@ -1255,3 +1255,93 @@ test "a caption may look like an option" with scenarios {
     expect outcome == run_command("pet.pgm --columns 6 --caption={text}")
   })
 }
+
+type Paper = Int where 1 <= it <= 9
+type Name = List<Key> where it.size <= 5
+
+// What a caption's two lines should look like. Each place is struck twice with the same key.
+fn plain_caption(name: Str, columns: Int) -> List<u8> {
+  var line = copy name.bytes
+  while line.size < columns {
+    line.push(' ')
+    if line.size < columns { line.insert(0, ' ') }
+  }
+
+  var pixels = List.filled(columns * 12 * 20, u8(255))
+  for y in 0..20 {
+    for x in 0..columns * 12 {
+      light = 255 - Int(font.shape(line[x / 12])[y * 12 + x % 12])
+      pixels.push(u8(light * light / 255))
+    }
+  }
+
+  pixels
+}
+
+test "a caption reads as it was written, under the portrait that two fewer lines give" (
+  scene: Scene,
+  name: Name,
+  paper: (Paper, Paper),
+  form: Form,
+  has_shapes: Bool,
+) with scenarios {
+  set_time_limit(120s)
+  (columns, lines) = paper
+  text = name.map(key => "{Char(key)}").join("")
+  marked = if has_shapes { as_options(scene.shapes()) } else { "" }
+  command = "pet.pgm {marked} -k M/._ --keys {shlex.quote(text)} --columns {columns}"
+
+  with_tool(() => {
+    scenarios.write_file("pet.pgm", form.encode(scene.picture()))
+    alone = run_command("{command} --lines {if text.is_blank() { lines + 2 } else { lines }}")
+    before = all_files()
+    outcome = run_command("{command} --lines {lines + 2} --caption {shlex.quote(" {text}  ")}")
+    if text.is_blank() or alone.exit_code != 0 {
+      expect outcome == alone and all_files() == before
+      return
+    }
+
+    above = typist.follow(alone.stdout).paper
+    if text.trim().size > above.width / 12 {
+      expect outcome.exit_code == 2 and outcome.stdout == "" and all_files() == before
+      expect outcome.stderr.starts_with("petportrait: --caption")
+      return
+    }
+
+    expect outcome.exit_code == 0 and outcome.stderr == ""
+    expect outcome.stdout.contains(alone.stdout.cut('\n').1 else panic("there's a heading"))
+    typed = typist.follow(outcome.stdout)
+    expect typed.paper.pixels == above.pixels + plain_caption(text.trim(), above.width / 12)
+    expect read_file_bytes("preview.png") == plain.png(typed.paper)
+    expect typed.paper.width <= 12 * columns and typed.paper.height <= 20 * (lines + 2)
+  })
+}
+
+test "a caption is typed just if the machine has its keys, however they're listed" (
+  drawn: [KeyList; 3],
+  name: SomeKeys,
+) with scenarios {
+  set_time_limit(120s)
+
+  // The period is never broken, so there's always a key to type the portrait with.
+  lists = drawn[..] + [KeyList { option: :keys, keys: [:letter, :dash] }]
+  words = lists.map(list => "{list.option.prefix}{shlex.quote(list.text())}").join(" ")
+  text = name.map(key => key.text).join("")
+  has_keys = text.char_list().all(key => {
+    key == ' ' or (key != '½' and is_listed(key, lists) and not is_broken(key, lists))
+  })
+
+  with_tool(() => {
+    outcome = run_command("pet.pgm --columns 4 -k . --caption {shlex.quote(text)} {words}")
+    expect outcome.exit_code == if has_keys { 0 } else { 2 }
+    expect outcome.stderr.contains("--caption") != has_keys
+  })
+}
+
+test "whatever fails, a captioned preview is the old one or the whole new one" with scenarios {
+  set_time_limit(120s)
+  with_tool(() => {
+    scenarios.write_file("preview.png", old_preview)
+    scenarios.check_all_or_nothing("raw.pgm --keys M --columns 1 --caption M")
+  })
+}
