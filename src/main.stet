@@ -12,7 +12,8 @@ import ./cutout { Cutout }
 import ./font { Key }
 import ./instructions
 import ./keyboard
-import ./palette { Palette }
+import ./palette { Palette, is_typable }
+import ./patch
 import ./pgm
 import ./picture { Picture }
 import ./png
@@ -20,6 +21,7 @@ import ./portrait { Columns, Grid, Lines, Page, Portrait }
 import ./sample
 import ./shapes { Outline, Rectangle, Shape }
 import ./sheet { Band, Sheet, are_right }
+import ./typing { follow }
 
 // Prints instructions for typing a pet's portrait, and saves a preview of it.
 //
@@ -132,7 +134,26 @@ fn bad_caption(problem: caption.Problem) -> Failure { :bad_input("--caption {pro
 // How the paper is shared. The portrait gets as much of `room` as suits its shape.
 type Layout { room: Grid, caption: Caption? }
 
+spec fn owners_caption(options: Options) -> [u8] {
+  if options.caption is some(written) { written.text().trim_chars(" ").bytes } else { [] }
+}
+
+// Rule 11: a caption takes just two lines from the portrait's paper.
+spec fn is_portraits_room(options: Options, room: Grid) -> Bool {
+  room.columns == options.columns
+    and room.lines == options.lines - if owners_caption(options).size > 0 { 2 } else { 0 }
+}
+
+spec fn Layout.suits(self, options: Options, keys: [Key]) -> Bool {
+  is_portraits_room(options, @room)
+    and caption.is_read(@caption, owners_caption(options), keys)
+    and keys.has(font.space)
+}
+
 fn choose_layout(options: Options, keys: [Key]) -> Layout {
+  proved require keys.has(font.space)
+  claim if succeeds { result.suits(options, keys) }
+
   {
     text = Caption.read(options.caption?.text() else "", keys)
     room = if text is none { options.paper() } else { caption.room_above(options.paper()) }
@@ -255,8 +276,39 @@ spec fn go_with_preview(texts: [Text], keys: [Key], paper: Grid) -> Bool {
     and are_right(sheet.joined(texts), preview, keys, paper)
 }
 
-fn whole_grid(page: Page, below: Portrait?) -> Grid {
-  Grid { ..page.grid, lines: page.grid.lines + (below?.grid.lines else 0) }
+// Whether they end in the owner's caption, if there is one, centered in that preview's width.
+spec fn have_caption(texts: [Text], options: Options) -> Bool {
+  name = owners_caption(options)
+  last png.Encoder.finish(preview) returned _
+    and (name.size == 0
+      or caption.comes_last(follow(sheet.joined(texts)), name, preview.size.0 / patch.width))
+}
+
+// Whether any lines that go below a page are as wide as it, and have only these keys.
+spec fn can_go_below(page: Page, below: Portrait?, keys: [Key]) -> Bool {
+  lines = below else return true
+  lines.grid.columns == page.grid.columns and every pair in lines.pairs { is_typable(pair, keys) }
+}
+
+// Whether they go with the last preview, need no more paper than a page and the lines below it,
+// and end in those lines.
+spec fn are_complete(texts: [Text], keys: [Key], page: Page, below: Portrait?) -> Bool {
+  last png.Encoder.finish(preview) returned _
+    and is_whole_sheet(sheet.joined(texts), preview, keys, page.grid, below)
+}
+
+spec fn is_whole_sheet(
+  text: [u8],
+  preview: png.Encoder,
+  keys: [Key],
+  above: Grid,
+  below: Portrait?,
+) -> Bool {
+  typed = below else return are_right(text, preview, keys, above)
+  lines = Lines.of(above.lines + typed.grid.lines) else return false
+  are_right(text, preview, keys, Grid { ..above, lines })
+    and sheet.ends_with(follow(text), typed)
+    and preview.size.0 == typed.grid.columns * patch.width
 }
 
 type Output { target: Target, sheet: Sheet }
@@ -270,13 +322,12 @@ fn fill<E: Copy>(
   palette: Palette,
   read_part: concurrent fn(Size, Size) -> List<u8> fails E,
 ) -> (Target, List<Text>) {
-  claim if succeeds {
-    go_with_preview(result.1, palette.keys, whole_grid(page, below))
-  }
-
+  proved require can_go_below(page, below, palette.keys)
+  claim if succeeds { are_complete(result.1, palette.keys, page, below) }
   claim before Band.new(_, _, used, _) { used.keys == palette.keys }
 
-  (empty, start) = Sheet.start(whole_grid(page, below))
+  height = page.grid.lines + (below?.grid.lines else 0)
+  (empty, start) = Sheet.start(Grid { ..page.grid, lines: height })
   target.add(start)
   var output = cores.fold(
     page.bands(),
@@ -286,8 +337,12 @@ fn fill<E: Copy>(
     (edit so_far, take band) => so_far.sheet.add(band, piece => so_far.target.add(piece)),
   )
 
+  spec above = output.sheet.bands
+  proof sheet.page_stacks(above, page.grid, palette.keys)
   if below is some(lines) {
-    output.sheet.add(Band.of(lines, page.grid.lines), piece => output.target.add(piece))
+    band = Band.of(lines, page.grid.lines)
+    proof sheet.one_more_stacks(above, band, page.grid.columns, palette.keys)
+    output.sheet.add(band, piece => output.target.add(piece))
   }
 
   (end, texts) = output.sheet.finish(proof_only(palette.keys))
@@ -303,9 +358,8 @@ fn save_portrait<E: Copy>(
   palette: Palette,
   read_part: concurrent fn(Size, Size) -> List<u8> fails E,
 ) -> List<Text> {
-  claim if succeeds {
-    go_with_preview(result, palette.keys, whole_grid(page, below))
-  }
+  proved require can_go_below(page, below, palette.keys)
+  claim if succeeds { are_complete(result, palette.keys, page, below) }
 
   refuse_to_overwrite(options)
   preview = options.preview_path()
@@ -359,7 +413,10 @@ fn type_picture<E: Copy>(
   height: Size,
   read_part: concurrent fn(Size, Size) -> List<u8> fails E,
 ) -> List<Text> {
+  proved require layout.suits(options, palette.keys)
   claim if succeeds { go_with_preview(result, palette.keys, options.paper()) }
+  claim if succeeds { have_caption(result, options) }
+  claim before Page.new(_, _, _, room, _, _, _) { is_portraits_room(options, room) }
 
   pet = find_pet(options.shapes(), width, height)
   page = Page(
@@ -373,7 +430,7 @@ fn type_picture<E: Copy>(
   )
 
   below = layout.caption?.centered(page.grid.columns) catch problem { fail bad_caption(problem) }
-  save_portrait(
+  texts = save_portrait(
     options,
     page,
     below,
@@ -382,6 +439,12 @@ fn type_picture<E: Copy>(
   ) catch io.Error(e) {
     fail Failure.write_failed("can't save the preview: {e}")
   }
+
+  if layout.caption is some(name) and below is some(lines) {
+    proof caption.reads_back(name, lines, follow(sheet.joined(texts)))
+  }
+
+  texts
 }
 
 fn type_in_memory(
@@ -390,6 +453,8 @@ fn type_in_memory(
   palette: Palette,
   source: Picture,
 ) -> List<Text> {
+  proved require layout.suits(options, palette.keys)
+
   type_picture(
     options,
     layout,
@@ -401,6 +466,8 @@ fn type_in_memory(
 }
 
 fn type_from_file(options: Options, layout: Layout, palette: Palette, path: Path) -> List<Text> {
+  proved require layout.suits(options, palette.keys)
+
   source = RawFile.open(path)
   type_picture(
     options,
@@ -414,7 +481,9 @@ fn type_from_file(options: Options, layout: Layout, palette: Palette, path: Path
 
 // Saves the preview, and returns the instructions.
 fn type_portrait(options: Options, layout: Layout, palette: Palette) -> List<Text> {
+  proved require layout.suits(options, palette.keys)
   claim if succeeds { go_with_preview(result, palette.keys, options.paper()) }
+  claim if succeeds { have_caption(result, options) }
 
   file = options.picture else return type_in_memory(options, layout, palette, sample.pet())
   type_from_file(options, layout, palette, file.path()) catch ReadWhole(_) {
@@ -489,6 +558,9 @@ fn run(options: Options) {
   claim before print(texts) {
     go_with_preview(texts, working_keys(options), owners_paper(options))
   }
+
+  // Rule 10: they end in the caption, just as it was written.
+  claim before print(texts) { have_caption(texts, options) }
 
   keys = choose_keys(options)
   layout = choose_layout(options, keys)

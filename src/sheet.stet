@@ -38,10 +38,7 @@ pub fn Band.new<E>(
   palette: Palette,
   read_part: fn(Size, Size) -> List<u8> fails E,
 ) -> Band {
-  claim if succeeds { result.is_part(page.grid.columns, palette.keys, first_line) }
-  claim if succeeds {
-    result.end() == min(first_line + band_lines, page.grid.lines)
-  }
+  claim if succeeds { result.is_page_part(page.grid, palette.keys, first_line) }
 
   // It's the band of the page that rule 1 is proved for.
   claim if succeeds {
@@ -65,6 +62,13 @@ pub spec fn Band.is_part(self, columns: Int, keys: [Key], first_line: Int) -> Bo
   @first_line == first_line
     and @typed.grid.columns == columns
     and every pair in @typed.pairs { is_typable(pair, keys) }
+}
+
+// The same for a band of the portrait, which is four lines tall unless it's the last.
+pub spec fn Band.is_page_part(self, grid: Grid, keys: [Key], first_line: Int) -> Bool {
+  opaque
+
+  @is_part(grid.columns, keys, first_line) and @end() == min(first_line + band_lines, grid.lines)
 }
 
 // The line that the first `count` bands end at.
@@ -124,6 +128,14 @@ pub spec fn are_right(text: [u8], preview: png.Encoder, keys: [Key], paper: Grid
     and 1 <= lines <= paper.lines
 }
 
+// Whether the last lines that are typed are these, and come after at least one other.
+pub spec fn ends_with(lines: [typing.Line], typed: Portrait) -> Bool {
+  first = lines.size - typed.grid.lines
+  first >= 1 and every at in 0..typed.grid.lines {
+    has_struck(lines[first + at], first + at + 1, typed.line(at))
+  }
+}
+
 // Returns the end of the preview's file, and the instructions in parts.
 pub fn Sheet.finish(take self, keys: ProofOnly<List<Key>>) -> (List<u8>, List<Text>) {
   proved require are_stacked(@bands, @grid.columns, keys)
@@ -131,6 +143,11 @@ pub fn Sheet.finish(take self, keys: ProofOnly<List<Key>>) -> (List<u8>, List<Te
   claim last png.Encoder.finish(preview) returned _
     and are_right(joined(result.1), preview, keys, old @grid)
   claim follow(joined(result.1)) == (old @bands).flat_map(band => follow(band.text))
+  claim last png.Encoder.finish(preview) returned _
+    and preview.size.0 == (old @grid).columns * patch.width
+  claim if (old @bands).last() is some(band) and band.first_line >= 1 {
+    ends_with(follow(joined(result.1)), band.typed)
+  }
 
   heading = instructions.heading(@grid)
   proof typing.nothing_is_typed(heading)

@@ -47,3 +47,19 @@ proof fn bands_follow(heading: [u8], bands: [Band], grid: Grid, keys: [Key], cou
     typing.parts_join(before, last.text)
   }
 }
+
+pub proof fn one_more_stacks(bands: [Band], band: Band, columns: Int, keys: [Key]) {
+  require are_stacked(bands, columns, keys), band.first_line == end_of(bands, bands.size)
+  require band.typed.grid.columns == columns
+  require every pair in band.typed.pairs { is_typable(pair, keys) }
+  claim are_stacked(bands + [band], columns, keys)
+}
+
+pub proof fn page_stacks(bands: [Band], grid: Grid, keys: [Key]) {
+  require bands.size == (grid.lines + band_lines - 1) / band_lines
+  require every at, band in bands { band.is_page_part(grid, keys, at * band_lines) }
+  claim are_stacked(bands, grid.columns, keys) and end_of(bands, bands.size) == grid.lines
+
+  prove every at in 0..bands.size { bands[at].end() == min((at + 1) * band_lines, grid.lines) }
+  prove every at in 0..bands.size { end_of(bands, at) == at * band_lines }
+}
