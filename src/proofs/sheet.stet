@@ -59,7 +59,4 @@ pub proof fn page_stacks(bands: [Band], grid: Grid, keys: [Key]) {
   require bands.size == (grid.lines + band_lines - 1) / band_lines
   require every at, band in bands { band.is_page_part(grid, keys, at * band_lines) }
   claim are_stacked(bands, grid.columns, keys) and end_of(bands, bands.size) == grid.lines
-
-  prove every at in 0..bands.size { bands[at].end() == min((at + 1) * band_lines, grid.lines) }
-  prove every at in 0..bands.size { end_of(bands, at) == at * band_lines }
 }
