@@ -642,6 +642,40 @@ test "a file that's put there while the portrait is being worked out is left alo
   })
 }
 
+test "a note is left alone if the link that led to it is removed during the save" with scenarios {
+  with_tool(() => {
+    var operation = 1
+    loop {
+      scenarios.write_file("real.png", "")
+      scenarios.main_host().run_function(() => file_details.make_symlink("real.png", "link.png"))
+      names = file_names()
+      (outcome, was_saving) = sim.pause_at_file_operation(
+        operation,
+        1m,
+        () => run_command("raw.pgm --keys M --columns 1 -p link.png"),
+        _ => {
+          is_saving = file_names() != names
+          if is_saving {
+            scenarios.write_file("real.png", "my notes")
+            scenarios.main_host().run_function(() => io.remove("link.png", durable: false))
+          }
+
+          is_saving
+        },
+      )
+
+      if was_saving else panic("the save never began") {
+        expect outcome == refusal(not_a_png("link.png"))
+        expect read_file("real.png") == "my notes"
+        break
+      }
+
+      scenarios.main_host().run_function(() => io.remove("link.png"))
+      operation += 1
+    }
+  })
+}
+
 test "an old preview that's removed at any point doesn't stop the run" with scenarios {
   set_time_limit(120s)
   with_tool(() => {
