@@ -676,6 +676,86 @@ test "a note is left alone if the link that led to it is removed during the save
   })
 }
 
+// The ways that the preview's name can lead to home/real.png. Each goes through `link`, which could
+// lead to away/real.png instead.
+table Route   | preview: Str        | link: Path | elsewhere: Path {
+  file_link   | "link.png"          | "link.png" | "away/real.png"
+  chain       | "far.png"           | "link.png" | "away/real.png"
+  folder_link | "shortcut/real.png" | "shortcut" | "away"
+  both        | "mixed.png"         | "shortcut" | "away"
+}
+
+type Detour = link_removed | link_changed | folder_moved
+
+fn lay_routes() {
+  scenarios.main_host().run_function(() => {
+    for name in ["home", "away", "moved", "link.png", "far.png", "shortcut", "mixed.png"] {
+      io.remove_tree("./{name}", durable: false)
+    }
+
+    io.make_folders("home", durable: false)
+    io.make_folders("away", durable: false)
+    io.save("home/real.png", "", durable: false)
+    file_details.make_symlink("home/real.png", "link.png")
+    file_details.make_symlink("link.png", "far.png")
+    file_details.make_symlink("home", "shortcut")
+    file_details.make_symlink("shortcut/real.png", "mixed.png")
+  })
+}
+
+fn Detour.make(self, route: Route) {
+  scenarios.main_host().run_function(() => match self {
+    :link_removed => io.remove(route.link, durable: false)
+    :link_changed => {
+      io.remove(route.link, durable: false)
+      file_details.make_symlink(route.elsewhere, route.link)
+    }
+    :folder_moved => io.rename("home", "moved", durable: false)
+  })
+}
+
+test "the file that's really replaced passes the checks, whatever becomes of the way to it"
+    with scenarios {
+  set_time_limit(120s)
+  (route, detour, has_note) = (each(Route.all), each(Detour.all), each(true, false))
+  real = if detour is :folder_moved { "moved/real.png" } else { "home/real.png" }
+  command = "dot.pgm --keys M --columns 1 -p"
+  with_tool(() => {
+    scenarios.write_file("dot.pgm", "P2 1 1 1 0")
+    success = run_command("{command} whole.png")
+    preview = read_file_bytes("whole.png")
+
+    // Makes the detour before each file operation in turn, until the whole preview is on the disk.
+    var operation = 1
+    loop {
+      lay_routes()
+      names = file_names()
+      (outcome, seen) = sim.pause_at_file_operation(
+        operation,
+        1m,
+        () => run_command("{command} {route.preview}"),
+        _ => {
+          draft = all_files().filter((name, _) => not names.has(name)).values().first()
+          if has_note { scenarios.write_file("home/real.png", "my notes") }
+          detour.make(route)
+          draft
+        },
+      )
+
+      draft = seen else panic("the preview was never written")
+      if has_note { expect read_file(real) == "my notes" }
+      if draft is not none and has_note {
+        expect outcome == refusal(not_a_png(route.preview)) and file_names().size == names.size
+      } else if draft is not none {
+        expect outcome == success and read_file_bytes(real) == preview
+      }
+
+      if draft == preview { break }
+      operation += 1
+    }
+  })
+}
+
 test "an old preview that's removed at any point doesn't stop the run" with scenarios {
   set_time_limit(120s)
   with_tool(() => {
