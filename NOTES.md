@@ -14,7 +14,7 @@
 5. The preview never overwrites my picture, and a picture that's cut short or malformed is refused.
 6. Giving my keys in several lists gives the same instructions and preview as giving them in one.
 7. A preview never replaces a file of mine that has something in it and isn't a PNG, however the
-   picture reaches the program.
+   picture reaches the program, and whatever happens to the links that led to that file.
 8. Nothing outside my shapes affects the portrait. Two pictures that differ only in pixels that
    aren't kept give the same instructions and preview.
 9. A single box gives just what a file holding only its pixels gives.
@@ -73,5 +73,8 @@ Rules 2 to 4 cover a caption's lines too.
 - If the preview can't be saved, no instructions are printed.
 - A run is refused if its preview is the file that its instructions are going to. For that file, or
   for the picture, the message says which it is, and not that it isn't a PNG.
+- A save stays with the file that the preview's name led to when it began, even if a link is then
+  removed or changed. The run is also refused if the name has come to lead to a file that a preview
+  mustn't replace.
 - An empty file is known by its size, so a preview may replace it even if it can't be read.
 - The paper's size is limited only by what a PNG can hold, and by memory.

@@ -1,11 +1,11 @@
 // petportrait PICTURE: prints how to type a pet's portrait, and saves a preview of it.
 import cli
 import cores
-import file_changes
 import file_details
 import io
-import system
+import system { Disk, FsError }
 import unicode
+import unix { FileInfo }
 import ./caption { Caption }
 import ./contrast { Gamma }
 import ./cutout { Cutout }
@@ -168,29 +168,142 @@ fn is_printed_to(path: Path) -> Bool {
   io.stat(path)?.kind is some(:file) and io.is_same_file("/dev/stdout", path)
 }
 
+fn begins_as_png(file: io.File) -> Bool {
+  file.read_exact(0, png.signature.size) is some(start) and start == png.signature
+}
+
 // Whether a save would lose nothing but a PNG. It fails if the file can't be read.
 fn may_replace(path: Path) -> Bool {
   // Only a regular file is replaced, and a pipe or a device mustn't be read.
   found = io.stat(path) else return true
   if found.kind is not :file or found.size == 0 { return true }
 
-  file = io.open(path) catch io.Error { reason: :missing, .. } { return true }
-  file.read_exact(0, png.signature.size) is some(start) and start == png.signature
+  begins_as_png(io.open(path) catch io.Error { reason: :missing, .. } { return true })
 }
 
-fn refuse_to_overwrite(options: Options) {
-  preview = options.preview_path()
-  if is_printed_to(preview) {
-    fail Failure.bad_input("the preview would overwrite the instructions")
+// A name in a folder that's held open, so that no change to a link can make it mean another file.
+// It isn't an `io.Folder`, since that has to be one that can be listed.
+type Place { folder: system.OpenFile, name: List<u8> }
+
+fn Place.open(path: Path) -> Place {
+  name = path.name() else fail FsError.invalid
+  if path.display().ends_with("/") { fail FsError.invalid }
+
+  match take Disk.open_to_change(:path(path)) {
+    :ok(folder) => Place { folder, name: name.bytes }
+    :failed(reason) => fail reason
+  }
+}
+
+fn Place.stat(self) -> unix.Metadata? {
+  match FileInfo.stat(@folder.entry(@name), false) {
+    :ok(found) => found
+    :failed(:missing) => none
+    :failed(reason) => fail reason
+  }
+}
+
+fn Place.holds(self, path: Path) -> Bool {
+  @stat() is some(here)
+    and io.stat(path) is some(there)
+    and (here.device, here.inode) == (there.device, there.inode)
+}
+
+// Like `may_replace`.
+fn Place.may_replace(self) -> Bool {
+  found = @stat() else return true
+  if found.kind is not :file or found.size == 0 { return true }
+
+  match take Disk.open(@folder.entry(@name), :read, :private) {
+    :ok(file) => begins_as_png(io.File.of(file, "the old preview"))
+    :failed(:missing) => true
+    :failed(reason) => fail reason
+  }
+}
+
+// What the preview mustn't replace.
+type Obstacle = instructions | picture | other_file
+
+fn Obstacle.refusal(self, options: Options) -> Failure {
+  file = match self {
+    :instructions => "the instructions"
+    :picture => "the picture"
+    :other_file => "\"{options.preview_path()}\", which isn't a PNG"
   }
 
-  if options.picture is some(picture) and io.is_same_file(picture.path(), preview) {
-    fail Failure.bad_input("the preview would overwrite the picture")
+  :bad_input("the preview would overwrite {file}")
+}
+
+// Checks the file that a path leads to now.
+fn refuse_to_overwrite(options: Options, path: Path) {
+  if is_printed_to(path) { fail Obstacle.instructions.refusal(options) }
+  if options.picture is some(picture) and io.is_same_file(picture.path(), path) {
+    fail Obstacle.picture.refusal(options)
   }
 
-  if not may_replace(preview) {
-    fail Failure.bad_input("the preview would overwrite \"{preview}\", which isn't a PNG")
+  if not may_replace(path) { fail Obstacle.other_file.refusal(options) }
+}
+
+// Checks the file that a save here replaces, whether or not a path still leads there.
+fn refuse_to_overwrite_at(options: Options, place: Place) {
+  if place.holds("/dev/stdout") { fail Obstacle.instructions.refusal(options) }
+  if options.picture is some(picture) and place.holds(picture.path()) {
+    fail Obstacle.picture.refusal(options)
   }
+
+  if not place.may_replace() { fail Obstacle.other_file.refusal(options) }
+}
+
+fn sync(file: system.OpenFile) {
+  if Disk.sync(file, whole: true) is :failed(reason) { fail reason }
+}
+
+spec fn Place.has_passed_checks(self, options: Options) -> Bool {
+  (any Place.may_replace(checked) returned true { identical(checked, self) })
+    and (options.picture is none
+      or any Place.holds(checked, other) returned false {
+        identical(checked, self) and is_picture(options, other)
+      })
+}
+
+// Has `write` fill a hidden file, which then takes this name in one step, if it's safe to.
+fn Place.save<T: Owned, E>(self, options: Options, write: fn(system.FileId) -> T fails E) -> T {
+  // Rules 5 and 7: once the preview is on the disk, the checks are made of the very name that it's
+  // to take, in the very folder that it's in.
+  claim before Disk.draft(folder, name, _, _) { identical(folder, @folder) and name == @name }
+  claim before Disk.publish(_, _, _) {
+    sync returned _ and after sync(_) returned _ { @has_passed_checks(options) }
+  }
+
+  draft = match take Disk.draft(@folder, @name, :writable, none) {
+    :ok(file) => file
+    :failed(reason) => fail reason
+  }
+
+  written = {
+    made = write(draft.id())
+
+    // Files and links may have come or gone since the first check. Waiting for the disk is much of
+    // a run, so get that over with before looking again.
+    sync(draft)
+
+    // The preview's name may lead elsewhere by now, so it's no matter if that can't be read.
+    refuse_to_overwrite(options, options.preview_path()) catch io.Error(_) {}
+    refuse_to_overwrite_at(options, self)
+    match Disk.publish(draft, even_if_canceled: false, stays_open: true) {
+      :done => made
+      :failed(reason) => fail reason
+      else => fail FsError.busy
+    }
+  } catch e {
+    _ = Disk.unlink(draft)
+    _ = Disk.close(draft)
+    fail e
+  }
+
+  // Where a folder can't be synced, most disks make a name durable along with its file.
+  sync(@folder) catch :unsupported | :invalid { sync(draft) }
+  written
 }
 
 fn read_picture(path: Path) -> Picture {
@@ -247,26 +360,27 @@ fn RawFile.part(self, from: Size, to: Size) -> List<u8> {
   }
 }
 
-// Where the preview goes. A device, such as /dev/null, can only be given all of it at once.
-type Target = file(file_changes.Writer) | device(List<u8>)
+// Where the preview goes. A device, such as /dev/null, can only be given all of it at once, so with
+// no `draft` it's all left `unwritten`.
+type Target { draft: system.FileId?, written: Size = 0, unwritten: List<u8> = [] }
 
-// The file is written in pieces of just this size, since a disk takes whole pages a third faster.
+// A draft is written in pieces of just this size, since a disk takes whole pages a third faster.
 const piece_size = 64 * 1024
 
-fn add_in_pieces(edit writer: file_changes.Writer, bytes: [u8]) {
-  var rest = bytes
-  while not rest.is_empty() {
-    part = rest.first_items(piece_size - writer.position() % piece_size)
-    rest = rest[part.size..]
-    writer.add(part)
-    if writer.position() % piece_size == 0 { writer.flush() }
-  }
+fn Target.flush(edit self) {
+  draft = @draft else return
+  draft.write_at(@written, @unwritten)
+  @written += @unwritten.size
+  @unwritten.clear()
 }
 
 fn Target.add(edit self, bytes: [u8]) {
-  match edit self {
-    :file(writer) => add_in_pieces(edit writer, bytes)
-    :device(contents) => contents.extend(bytes)
+  var rest = bytes
+  while not rest.is_empty() {
+    part = rest.first_items(piece_size - @unwritten.size % piece_size)
+    rest = rest[part.size..]
+    @unwritten.extend(part)
+    if @unwritten.size == piece_size { @flush() }
   }
 }
 
@@ -350,6 +464,14 @@ fn fill<E: Copy>(
   (take output.target, texts)
 }
 
+// Whether it's a name such as /dev/null or /dev/fd/3, which `io.save` writes to and doesn't
+// replace.
+fn is_device(path: Path) -> Bool {
+  text = path.display()
+  names = text.split('/').filter(name => name is not ("" | "."))
+  text.starts_with("/") and names is ["dev", below, ..] and below != "shm" and not names.has("..")
+}
+
 // Saves the preview, and returns the instructions.
 fn save_portrait<E: Copy>(
   options: Options,
@@ -361,27 +483,20 @@ fn save_portrait<E: Copy>(
   proved require can_go_below(page, below, palette.keys)
   claim if succeeds { are_complete(result, palette.keys, page, below) }
 
-  refuse_to_overwrite(options)
-  preview = options.preview_path()
-  var texts = List<Text>()
-  file_changes.save_by_writer(preview, (edit writer) => {
-    (:file(filled), written) =
-      fill(:file(writer.take()), page, below, palette, read_part) else panic("it's a file")
-    (writer, texts) = (filled, written)
-
-    // A file or a link may have been put there since the first check. Waiting for the disk is much
-    // of a run, so get that over with before looking again.
-    writer.sync()
-    refuse_to_overwrite(options)
-  }) catch io.Error { reason: :invalid, .. } {
-    (:device(contents), written) =
-      fill(:device([]), page, below, palette, read_part) else panic("it's a device")
-    refuse_to_overwrite(options)
-    io.save(preview, contents)
-    texts = written
+  refuse_to_overwrite(options, options.preview_path())
+  path = file_details.resolve_link(options.preview_path())
+  if is_device(path) {
+    (target, texts) = fill(Target { draft: none }, page, below, palette, read_part)
+    refuse_to_overwrite(options, path)
+    io.save(path, target.unwritten)
+    return texts
   }
 
-  texts
+  Place.open(path).save(options, draft => {
+    var (target, texts) = fill(Target { draft }, page, below, palette, read_part)
+    target.flush()
+    texts
+  })
 }
 
 // Returns none if there are no shapes, and so the whole picture is typed.
@@ -436,8 +551,8 @@ fn type_picture<E: Copy>(
     below,
     palette,
     (from, to) => typed_part(pet, from, to, read_part),
-  ) catch io.Error(e) {
-    fail Failure.write_failed("can't save the preview: {e}")
+  ) catch io.Error { reason, .. } | FsError(reason) {
+    fail Failure.write_failed("can't save the preview: {io.error(options.preview_path(), reason)}")
   }
 
   if layout.caption is some(name) and below is some(lines) {
@@ -510,9 +625,14 @@ spec fn owners_paper(options: Options) -> Grid {
   Grid { columns: options.columns, lines: options.lines }
 }
 
+spec fn is_previews_file(options: Options, path: Path) -> Bool {
+  last file_details.resolve_link(named) returned found
+    and is_preview(options, named)
+    and found == path
+}
+
 spec fn is_safe_to_save(options: Options, path: Path) -> Bool {
-  is_preview(options, path)
-    and last may_replace(path) returned true
+  last may_replace(path) returned true
     and (options.picture is none
       or (last io.is_same_file(first, second) returned false
         and is_picture(options, first)
@@ -522,25 +642,44 @@ spec fn is_safe_to_save(options: Options, path: Path) -> Bool {
 fn run(options: Options) {
   // Rules 5 and 7: the only file that's written is the preview, once it's been found not to be the
   // picture, and to hold nothing but a PNG.
-  claim before io.save(saved, _) { is_safe_to_save(options, saved) }
-  claim before file_changes.save_by_writer(saved, _, _) { is_safe_to_save(options, saved) }
+  claim before io.save(saved, _) {
+    is_previews_file(options, saved) and is_safe_to_save(options, saved)
+  }
+
+  claim before Place.open(saved) {
+    is_previews_file(options, saved)
+      and last file_details.resolve_link(named) returned _
+      and is_safe_to_save(options, named)
+  }
+
+  claim before Place.save(_, used, _) { identical(used, options) }
+  claim never uses Disk.open_to_change except [Place.open, io.save]
+  claim never uses Disk.draft except [Place.save, io.save]
+  claim never uses Disk.publish except [Place.save, io.save]
+  claim never uses Disk.unlink except [Place.save, io.save]
   claim never uses files except [
     files.read,
     io.save,
-    file_changes.save_by_writer,
-    file_changes.Writer.add,
-    file_changes.Writer.flush,
-    file_changes.Writer.sync,
+    Disk.open_to_change,
+    Disk.draft,
+    Disk.write_at,
+    Disk.sync,
+    Disk.publish,
+    Disk.unlink,
   ]
 
   // The picture is read by the same path that was checked.
   claim before io.read(path, _) { is_picture(options, path) }
   claim before RawFile.open(path) { is_picture(options, path) }
-  claim before io.open(path) { is_picture(options, path) or is_preview(options, path) }
+  claim before io.open(path) {
+    is_picture(options, path) or is_preview(options, path) or is_previews_file(options, path)
+  }
+
   claim never uses io.open except [RawFile.open, may_replace]
 
   // No instructions are printed unless the preview has been saved.
-  claim before print(_) { file_changes.save_by_writer returned _ or io.save returned _ }
+  claim before print(_) { Disk.publish returned :done or io.save returned _ }
+
   claim never uses Stdout except [print]
 
   // Rule 1 is proved for a palette's keys, and those are all of the owner's.

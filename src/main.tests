@@ -608,6 +608,17 @@ test "a file that can be written but not read is left alone" with scenarios {
   })
 }
 
+test "a preview can be saved in a folder that can't be listed" with scenarios {
+  with_tool(() => {
+    scenarios.write_file("drop/old.png", old_preview)
+    scenarios.main_host().run_function(() => file_details.chmod("drop", 0o300))
+    name = each("drop/old.png", "drop/new.png")
+    expect run_command("raw.pgm -k M --columns 1 -p {name}")
+      == run_command("raw.pgm -k M --columns 1")
+    expect read_file_bytes(name) == read_file_bytes("preview.png")
+  })
+}
+
 test "a file that's put there while the portrait is being worked out is left alone" with scenarios {
   set_time_limit(120s)
   source = each("raw.pgm", "tall.pgm")
@@ -816,7 +827,8 @@ test "a binary picture may have a comment after its P5, and end in a line break"
 
 test "no instructions are printed if the preview can't be saved" with scenarios {
   with_tool(() => {
-    outcome = run_command("halves.pgm --keys M --columns 4 --preview nowhere/out.png")
+    preview = each("nowhere/out.png", "out.png/", ".")
+    outcome = run_command("halves.pgm --keys M --columns 4 --preview {preview}")
     expect outcome.exit_code == 3 and outcome.stdout == ""
   })
 }

@@ -2,6 +2,7 @@
 """Saves the preview over each kind of file, by each kind of name, however the picture arrives."""
 import itertools
 import os
+import signal
 import subprocess
 from pathlib import Path
 
@@ -46,3 +47,39 @@ for source, name in itertools.product(sources, ["mine", "link.png", "far.png"]):
 # A link that leads nowhere is a new name.
 mine.unlink()
 assert run("--sample", "far.png").returncode == 0 and mine.read_bytes().startswith(PNG_START)
+
+
+def save_through_link(meanwhile):
+    """Stops a poster's save partway, to write a note in the link's file and call `meanwhile`."""
+    command = [os.environ["PROGRAM"], "--sample", "--columns", "400", "--lines", "310"]
+    for _ in range(50):
+        mine.write_bytes(b"")
+        names = set(os.listdir())
+        job = subprocess.Popen([*command, "-p", "link.png"], stdout=subprocess.DEVNULL)
+        while job.poll() is None and set(os.listdir()) == names:
+            pass
+        job.send_signal(signal.SIGSTOP)
+        if job.returncode is None:
+            os.waitid(os.P_PID, job.pid, os.WSTOPPED | os.WEXITED | os.WNOWAIT)
+        is_partway = any(os.path.getsize(new) < 20_000_000 for new in set(os.listdir()) - names)
+        if is_partway:
+            mine.write_bytes(b"my notes")
+            meanwhile()
+        job.send_signal(signal.SIGCONT)
+        code = job.wait()
+        if is_partway:
+            return code
+    raise AssertionError("the save was never caught partway")
+
+
+# The link is removed, or leads to nothing, to a PNG or to itself.
+for target in [None, "nothing", "new.png", "link.png"]:
+
+    def change_link():
+        os.remove("link.png")
+        if target:
+            os.symlink(target, "link.png")
+
+    assert (save_through_link(change_link), mine.read_bytes()) == (2, b"my notes"), target
+    Path("link.png").unlink(missing_ok=True)
+    os.symlink("mine", "link.png")
