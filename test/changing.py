@@ -1,0 +1,64 @@
+#!/usr/bin/env python3
+"""Stops the program partway through a picture, changes the file, and expects the new portrait."""
+import os
+import signal
+import subprocess
+import sys
+from pathlib import Path
+
+COMMAND = [os.environ["PROGRAM"], "pet.pgm", "--columns", "20"]
+pet = Path("pet.pgm")
+
+if not Path("/proc/self/io").exists():
+    Path(os.environ["SKIP_FILE"]).write_text("can't tell how much a process has read")
+    sys.exit()
+
+
+def bytes_read(job):
+    return int(Path(f"/proc/{job.pid}/io").read_text().split()[1])
+
+
+def has_ended(job):
+    return os.waitid(os.P_PID, job.pid, os.WEXITED | os.WNOHANG | os.WNOWAIT) is not None
+
+
+def run_with_change(before, change):
+    for _ in range(200):
+        pet.write_bytes(before)
+        job = subprocess.Popen(COMMAND, stdout=subprocess.PIPE, stderr=subprocess.PIPE)
+        try:
+            while not has_ended(job) and bytes_read(job) < len(before) // 20:
+                pass
+            os.kill(job.pid, signal.SIGSTOP)
+            os.waitid(os.P_PID, job.pid, os.WSTOPPED | os.WEXITED | os.WNOWAIT)
+            if not has_ended(job) and bytes_read(job) < len(before) // 2:
+                change()
+                os.kill(job.pid, signal.SIGCONT)
+                output, errors = job.communicate()
+                return job.returncode, output, errors
+        except PermissionError:  # It ended just as it was looked at.
+            pass
+        job.kill()
+        job.communicate()
+    raise AssertionError("the read was never caught partway")
+
+
+def check(before, after, change, name):
+    pet.write_bytes(after)
+    expected = (0, subprocess.check_output(COMMAND), b"")
+    preview = Path("preview.png").read_bytes()
+    found = run_with_change(before, change)
+    assert found == expected, (name, found[0], found[2])
+    assert Path("preview.png").read_bytes() == preview, name
+
+
+def plain(top, bottom):
+    return b"P2 2000 1500 255\n" + b"%d\n" % top * 1_500_000 + b"%d\n" % bottom * 1_500_000
+
+
+def sixteen_bits(height):
+    return b"P5 2000 %d 65535\n" % height + b"zz" * 1000 * height + b"AA" * 1000 * height
+
+
+for before, after in [(plain(100, 0), plain(255, 100)), (sixteen_bits(1500), sixteen_bits(1600))]:
+    check(before, after, lambda: pet.write_bytes(after), after[:18])
