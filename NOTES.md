@@ -21,6 +21,7 @@
 10. The caption reads just as I wrote it, apart from spaces at its ends.
 11. Above a caption's two lines, the portrait is just what I'd get with no caption and two fewer
     `--lines`.
+12. A picture whose size or times change while it's read never gives a mixed portrait.
 
 Rules 1 to 7 hold with shapes too, so damage to a picture is refused even if it's outside them.
 Rules 2 to 4 cover a caption's lines too.
@@ -66,10 +67,9 @@ Rules 2 to 4 cover a caption's lines too.
   plain picture may end in spaces and comments.
 - A P2 file needs a space or a line break after its last number, if that could have had another
   digit. Without one, it can't be told from a file that's cut short.
-- If the picture is rewritten while it's being read, it's read again from the start. A rewrite is
-  seen by the file's size and times, even if its date is put back. One that the system gives no new
-  time, such as a write through a memory map, is missed. A picture that keeps changing, or that's
-  moved or removed before it has been read, is refused.
+- If the picture's size or times change while it's being read, it's read again from the start, even
+  if its date is put back. A picture that keeps changing, or that's moved or removed before it has
+  been read, is refused.
 - If the preview can't be saved, no instructions are printed.
 - A run is refused if its preview is the file that its instructions are going to. For that file, or
   for the picture, the message says which it is, and not that it isn't a PNG.

@@ -306,19 +306,41 @@ fn Place.save<T: Owned, E>(self, options: Options, write: fn(system.FileId) -> T
   written
 }
 
-fn read_picture(path: Path) -> Picture {
-  bytes = io.read(path) catch e { fail Failure.bad_input("{e}") }
-  pgm.decode(bytes) catch problem {
-    fail Failure.bad_input("can't read the picture: {problem.message}")
-  }
-}
-
 // Differs once a file has been rewritten. A program can put `modified` back, but not `changed`.
 type Version { size: Int, modified: system.FileTime, changed: system.FileTime }
 
 fn Version.of(file: io.File) -> Version {
   now = file_details.metadata_of(file)
   Version { size: now.size, modified: now.modified, changed: now.changed }
+}
+
+// After this many, the picture is taken to keep changing.
+const most_reads = 8
+
+// Unlike `io.read`, this doesn't take a file that has grown to have been appended to.
+fn read_unchanged(path: Path) -> List<u8> {
+  claim before io.open(opened) { opened == path }
+
+  for _ in 0..most_reads {
+    file = io.open(path)
+    version = Version.of(file)
+    var bytes = List<u8>()
+    while file.read_more(bytes.size, edit bytes) {
+      if bytes.size < version.size { bytes.reserve(version.size - bytes.size) }
+    }
+
+    // A pipe's times change as it's written.
+    if file.stat().kind is not :file or Version.of(file) == version { return bytes }
+  }
+
+  fail io.error(path, :changed)
+}
+
+fn read_picture(path: Path) -> Picture {
+  bytes = read_unchanged(path) catch e { fail Failure.bad_input("{e}") }
+  pgm.decode(bytes) catch problem {
+    fail Failure.bad_input("can't read the picture: {problem.message}")
+  }
 }
 
 // A picture that's read a few rows at a time, as they're needed.
@@ -669,13 +691,14 @@ fn run(options: Options) {
   ]
 
   // The picture is read by the same path that was checked.
-  claim before io.read(path, _) { is_picture(options, path) }
+  claim before read_unchanged(path) { is_picture(options, path) }
   claim before RawFile.open(path) { is_picture(options, path) }
   claim before io.open(path) {
     is_picture(options, path) or is_preview(options, path) or is_previews_file(options, path)
   }
 
-  claim never uses io.open except [RawFile.open, may_replace]
+  claim never uses io.open except [RawFile.open, read_unchanged, may_replace]
+  claim never uses io.read
 
   // No instructions are printed unless the preview has been saved.
   claim before print(_) { Disk.publish returned :done or io.save returned _ }

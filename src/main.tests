@@ -204,6 +204,18 @@ test "a picture that's rewritten at any point gives one picture's portrait, or i
   })
 }
 
+test "a picture that keeps changing is refused"
+    with Fs, Disk, FileInfo, FileControl = FakeDisk.new() {
+  io.save("tall.pgm", tall)
+  found = file_details.metadata("tall.pgm", follow: true) else panic("it was just saved")
+  for size in 0..2 * most_reads {
+    FileInfo.stat_of.answer_next(:ok(unix.Metadata { ..found, size }))
+  }
+
+  expect read_unchanged("tall.pgm") fails io.Error { reason: :changed, .. }
+  expect read_unchanged("tall.pgm") == tall.bytes
+}
+
 test "whatever fails, the preview is the old one or the whole new one" with scenarios {
   set_time_limit(120s)
   with_tool(() => {
