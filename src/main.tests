@@ -1483,3 +1483,43 @@ test "whatever fails, a captioned preview is the old one or the whole new one" w
     scenarios.check_all_or_nothing("raw.pgm --keys M --columns 1 --caption M")
   })
 }
+
+const narrow = "P2\n# a pet\n3 5\n9\n9 5 9\n5 1 5\n2 0 2\n5 1 5\n9 7 9\n"
+
+fn too_large(size: Str) -> Text {
+  "the portrait would be {size}, which is more than 1,000,000 characters (lower --columns or --lines)"
+}
+
+test "a portrait of more than a million characters is refused" with scenarios {
+  with_tool(() => {
+    scenarios.write_file("pet.pgm", narrow)
+
+    // A run that gets as far as the preview is refused for that instead, before it fills the disk.
+    scenarios.write_file("preview.png", "my notes")
+    for (arguments, size) in [
+      ("--sample --columns 1200 --lines 1200", "1200 by 930"),
+      ("pet.pgm --columns 1001 --lines 1003 --caption Rex", "1001 by 1001"),
+    ] {
+      expect_refusal(arguments, too_large(size))
+    }
+  })
+}
+
+test "huge paper is fine for a small portrait" with scenarios {
+  lines = """
+    Line 1
+      pass 1  col   1:  .  o  .
+      pass 2  col   1:  .  ␣  .
+
+    Line 2
+      pass 1  col   1:  o  M  o
+      pass 2  col   1:  o  .  o
+
+    Line 3
+      pass 1  col   1:  ␣  .
+      pass 2  nothing
+    """
+
+  options = "--columns 178956970 --lines 3 --keys Mo."
+  expect_portrait(narrow, options, "3 columns wide and 3 lines tall", lines)
+}
