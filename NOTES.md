@@ -22,6 +22,7 @@
 11. Above a caption's two lines, the portrait is just what I'd get with no caption and two fewer
     `--lines`.
 12. A picture whose size or times change while it's read never gives a mixed portrait.
+13. No work is begun on a portrait of more than 1,000,000 characters.
 
 Rules 1 to 7 hold with shapes too, so damage to a picture is refused even if it's outside them.
 Rules 2 to 4 cover a caption's lines too.
