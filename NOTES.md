@@ -78,4 +78,5 @@ Rules 2 to 4 cover a caption's lines too.
   removed or changed. The run is also refused if the name has come to lead to a file that a preview
   mustn't replace.
 - An empty file is known by its size, so a preview may replace it even if it can't be read.
-- The paper's size is limited only by what a PNG can hold, and by memory.
+- The paper's size is limited only by what a PNG can hold. The portrait's is checked once the
+  picture has been found to be sound, and before a caption's length.

@@ -32,6 +32,9 @@ import ./typing { follow }
 //
 // A caption adds a blank line and then its text, centered and bold. Both come out of --lines. It
 // can be as long as the portrait is wide, and can use only keys that your machine has.
+//
+// Once it's fitted to the paper, the portrait can have at most 1,000,000 characters. That's its
+// columns times its lines, without a caption's two.
 data Options {
   picture: cli.File?,          // a grayscale picture, in the PGM format
   sample: Bool,                // use Biscuit, the built-in beagle, in place of a picture
@@ -532,6 +535,13 @@ fn find_pet(marked: [Shape], width: Size, height: Size) -> Cutout? {
   pet
 }
 
+fn too_large(grid: Grid) -> Failure {
+  :bad_input(
+    "the portrait would be {grid.columns} by {grid.lines}, which is more than "
+      + "{portrait.most_characters.with_commas()} characters (lower --columns or --lines)"
+  )
+}
+
 // A part of what's typed, which is the pet if it's marked, and otherwise the whole picture.
 fn typed_part<E>(
   pet: Cutout?,
@@ -564,7 +574,9 @@ fn type_picture<E: Copy>(
     options.gamma,
     palette.black(),
     (from, to) => typed_part(pet, from, to, read_part),
-  )
+  ) catch portrait.TooLarge(e) {
+    fail too_large(e.grid)
+  }
 
   below = layout.caption?.centered(page.grid.columns) catch problem { fail bad_caption(problem) }
   texts = save_portrait(

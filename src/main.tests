@@ -1486,7 +1486,7 @@ test "whatever fails, a captioned preview is the old one or the whole new one" w
 
 const narrow = "P2\n# a pet\n3 5\n9\n9 5 9\n5 1 5\n2 0 2\n5 1 5\n9 7 9\n"
 
-fn too_large(size: Str) -> Text {
+fn over_the_limit(size: Str) -> Text {
   "the portrait would be {size}, which is more than 1,000,000 characters (lower --columns or --lines)"
 }
 
@@ -1499,8 +1499,12 @@ test "a portrait of more than a million characters is refused" with scenarios {
     for (arguments, size) in [
       ("--sample --columns 1200 --lines 1200", "1200 by 930"),
       ("pet.pgm --columns 1001 --lines 1003 --caption Rex", "1001 by 1001"),
+      ("--sample --columns 80000 --lines 62000", "80000 by 62000"),
+      ("pet.pgm --columns 178956970 --lines 107374182", "107374182 by 107374182"),
+      ("--sample --box 0,0,3,5 --columns 1001 --lines 5000", "1001 by 1001"),
+      ("raw.pgm --box 0,0,1,8 --columns 500 --lines 5000", "500 by 2400"),
     ] {
-      expect_refusal(arguments, too_large(size))
+      expect_refusal(arguments, over_the_limit(size))
     }
   })
 }
@@ -1522,4 +1526,10 @@ test "huge paper is fine for a small portrait" with scenarios {
 
   options = "--columns 178956970 --lines 3 --keys Mo."
   expect_portrait(narrow, options, "3 columns wide and 3 lines tall", lines)
+}
+
+test "the help gives the limit" with scenarios {
+  with_tool(() => {
+    expect run_command("--help").stdout.contains("1,000,000 characters")
+  })
 }

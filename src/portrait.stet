@@ -19,6 +19,13 @@ pub type Lines = Int where 1 <= it <= png.max_side / patch.height
 
 pub data Grid { columns: Columns, lines: Lines }
 
+// The limit on a fitted portrait, whose preview then takes 240 MB.
+pub const most_characters = 1_000_000
+
+// What the portrait would have been. No smaller one is refused.
+pub type TooLarge { pub readonly grid: Grid }
+  claim @grid.columns * @grid.lines > 1_000_000
+
 // A whole portrait, or some of its lines. The pairs go line by line.
 pub data Portrait { grid: Grid, pairs: List<Pair> } where pairs.size == grid.columns * grid.lines
 
@@ -79,6 +86,8 @@ pub fn Page.new<E: Copy>(
   claim before Scaler.new(_, _, across, down) { across * down <= 1_000_000 * patch.area }
 
   grid = fit(width, height, paper)
+  if grid.columns * grid.lines > most_characters { fail TooLarge { grid } }
+
   scaler = Scaler(width, height, grid.columns * patch.width, grid.lines * patch.height)
   keeps_strips = grid.columns * grid.lines <= width * height / patch.area
   step = if keeps_strips { 1 } else { sample_step }
