@@ -1,5 +1,5 @@
 #!/usr/bin/env python3
-"""Types the largest portrait that's allowed."""
+"""Types the largest portrait that's allowed, and offers pictures that have no end."""
 import os
 import struct
 import subprocess
@@ -15,3 +15,30 @@ assert output.startswith(b"A typewriter portrait, 1,000 columns wide and 1,002 l
 with open("preview.png", "rb") as preview:
     assert struct.unpack(">II", preview.read(24)[16:]) == (1000 * 12, 1002 * 20)
 os.remove("preview.png")
+
+
+def expect_not_pgm(job, name):
+    try:
+        output, errors = job.communicate(timeout=5)
+    finally:
+        job.kill()
+    assert (job.returncode, output) == (2, b"") and b"it isn't a PGM picture" in errors, name
+    assert not os.path.exists("preview.png")
+
+
+def start(picture, stdin=None):
+    pipe = subprocess.PIPE
+    return subprocess.Popen([PROGRAM, picture], stdin=stdin, stdout=pipe, stderr=pipe)
+
+
+def offer_open_pipe(first_bytes):
+    reader, writer = os.pipe()
+    os.write(writer, first_bytes)
+    expect_not_pgm(start("/dev/stdin", reader), first_bytes[:9])
+    os.close(reader)
+    os.close(writer)
+
+
+# The pipe comes first, since code that read /dev/zero to its end would take all the memory.
+offer_open_pipe(bytes(4096))
+expect_not_pgm(start("/dev/zero"), "/dev/zero")
