@@ -3,6 +3,7 @@
 import os
 import struct
 import subprocess
+import time
 from pathlib import Path
 
 PROGRAM = os.environ["PROGRAM"]
@@ -39,6 +40,32 @@ def offer_open_pipe(first_bytes):
     os.close(writer)
 
 
-# The pipe comes first, since code that read /dev/zero to its end would take all the memory.
+# No byte is waited for after the first one that's wrong. The pipes come first, since code that read
+# the others to their ends would take all the memory.
+for good, allowed in [(b"", b"P"), (b"P", b"25"), (b"P5", b" \t\n\r\v\f#")]:
+    for byte in set(range(256)) - set(allowed):
+        offer_open_pipe(good + bytes([byte]))
+
 offer_open_pipe(bytes(4096))
 expect_not_pgm(start("/dev/zero"), "/dev/zero")
+
+with open("film", "wb", buffering=0) as film:
+    film.truncate(1 << 36)
+    expect_not_pgm(start("film"), "a huge file")
+
+    job = start("film")
+    for _ in range(1_000_000):
+        film.write(b"P6")
+        if job.poll() is not None:
+            break
+    expect_not_pgm(job, "a file that keeps changing")
+os.remove("film")
+
+# A good start may come a byte at a time.
+reader, writer = os.pipe()
+job = start("/dev/stdin", reader)
+for byte in b"P2 1 1 1 0":
+    os.write(writer, bytes([byte]))
+    time.sleep(0.02)
+os.close(writer)
+assert job.communicate()[0].startswith(b"A typewriter portrait") and job.returncode == 0
