@@ -64,6 +64,7 @@ Rules 2 to 4 cover a caption's lines too.
   any other kind of space in a list of keys is ignored, with no warning.
 - Both forms of PGM are read (P2 and P5), at up to 16 bits. A file with several pictures is refused.
 - `P2` or `P5` has to be followed by white space or a comment, or the file isn't a PGM picture.
+- There's no limit on a picture's size, so a pipe that begins as a PGM does is read to its end.
 - A binary picture's last pixel may be followed by one line break, LF or CR LF, and nothing else. A
   plain picture may end in spaces and comments.
 - A P2 file needs a space or a line break after its last number, if that could have had another

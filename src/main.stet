@@ -320,20 +320,30 @@ fn Version.of(file: io.File) -> Version {
 // After this many, the picture is taken to keep changing.
 const most_reads = 8
 
+// Stops early if it can't be a PGM picture, since it may have no end.
+fn read_bytes(file: io.File, expected_size: Int) -> List<u8> {
+  var bytes = List<u8>()
+  while file.read_more(bytes.size, edit bytes) and pgm.could_start(bytes) {
+    if bytes.size < expected_size { bytes.reserve(expected_size - bytes.size) }
+  }
+
+  bytes
+}
+
 // Unlike `io.read`, this doesn't take a file that has grown to have been appended to.
 fn read_unchanged(path: Path) -> List<u8> {
   claim before io.open(opened) { opened == path }
 
-  for _ in 0..most_reads {
+  for attempt in 1..=most_reads {
     file = io.open(path)
     version = Version.of(file)
-    var bytes = List<u8>()
-    while file.read_more(bytes.size, edit bytes) {
-      if bytes.size < version.size { bytes.reserve(version.size - bytes.size) }
-    }
+    bytes = read_bytes(file, version.size)
 
     // A pipe's times change as it's written.
     if file.stat().kind is not :file or Version.of(file) == version { return bytes }
+
+    // That it's no picture says more than that it keeps changing.
+    if attempt == most_reads and not pgm.could_start(bytes) { return bytes }
   }
 
   fail io.error(path, :changed)

@@ -98,17 +98,24 @@ fn Reader.binary_pixels(edit self, count: Size, file_white: White) -> List<u8> {
 type Header { is_binary: Bool, width: Int, height: Int, file_white: White }
   where width >= 1 and height >= 1
 
+// Whether a file that begins with these bytes, however few, could be a PGM picture.
+pub fn could_start(bytes: [u8]) -> Bool {
+  match bytes {
+    [] | ['P'] | ['P', '2' | '5'] => true
+    ['P', '2' | '5', next, ..] => spaces.has(next) or next == '#'
+    else => false
+  }
+}
+
 fn Reader.header(edit self) -> Header {
-  ['P', form, next, ..] = @bytes else fail Problem.not_pgm
-  if form is not '2' | '5' { fail Problem.not_pgm }
-  if not spaces.has(next) and next != '#' { fail Problem.not_pgm }
+  if @bytes.size < 3 or not could_start(@bytes) { fail Problem.not_pgm }
 
   @at = 2
   width = @number()
   height = @number()
   file_white = White.of(@number()) else fail Problem.bad_white
   if width < 1 or height < 1 { fail Problem.no_pixels }
-  Header { is_binary: form == '5', width, height, file_white }
+  Header { is_binary: @bytes[1] == '5', width, height, file_white }
 }
 
 // A file whose bytes from `start` to its end are just a picture's pixels, with nothing to convert.
