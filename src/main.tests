@@ -1533,3 +1533,105 @@ test "the help gives the limit" with scenarios {
     expect run_command("--help").stdout.contains("1,000,000 characters")
   })
 }
+
+fn no_shape(key: Str) -> Text {
+  "petportrait: there's no letter shape for {key}, so it won't be used\n"
+}
+
+fn expect_with_spot(options: Str, expected: CommandResult) {
+  with_tool(() => {
+    scenarios.write_file("pet.pgm", spot)
+    expect run_command("pet.pgm --columns 8 {options}") == expected
+  })
+}
+
+test "a letter and its marks are one key, even if no single character spells them" with scenarios {
+  lines = """
+    Line 1
+      pass 1  col   1:  2×␣  4×o
+      pass 2  nothing
+
+    Line 2
+      pass 1  col   1:  ␣  2×o  2×M  2×o
+      pass 2  col   1:  2×␣  o  2×␣  o
+
+    Line 3
+      pass 1  col   1:  ␣  2×o  2×M  2×o
+      pass 2  nothing
+
+    Line 4
+      pass 1  col   1:  2×␣  4×o
+      pass 2  nothing
+    """
+
+  expected = success("8 columns wide and 4 lines tall", lines, no_shape("g\u{303}"))
+  expect_with_spot("--keys Mog\u{303}", expected)
+}
+
+test "such a key takes nothing away in --without" with scenarios {
+  lines = """
+    Line 1
+      pass 1  col   1:  ␣  2×;  j  l  2×;
+      pass 2  col   1:  2×␣  !  2×,  !
+
+    Line 2
+      pass 1  col   1:  :  2×j  q  2×_  l  :
+      pass 2  col   1:  2×␣  i  I  @  P  .
+
+    Line 3
+      pass 1  col   1:  .  2×j  2×T  F  1  .
+      pass 2  col   1:  2×'  7  Q  K  ;  2×'
+
+    Line 4
+      pass 1  col   1:  ␣  '  ?  7  )  :  '
+      pass 2  col   1:  ␣  '  ␣  .  2×"  '
+
+    Line 5: leave blank
+
+    Line 6
+      pass 1  col   1:  2×␣  d  o  g
+      pass 2  col   1:  2×␣  d  o  g
+    """
+
+  expected = success("8 columns wide and 6 lines tall", lines)
+  expect_with_spot("--without g\u{303} --caption dog", expected)
+}
+
+test "nor does it give a caption its plain letter" with scenarios {
+  missing =
+    refusal("--caption needs the g key, which is missing or broken (see --keys and --without)")
+  expected = CommandResult { ..missing, stderr: no_shape("g\u{303}") + missing.stderr }
+  expect_with_spot("--keys Mdog\u{303} --caption dog", expected)
+}
+
+test "the plain letter counts if it's listed too, and a mark doesn't join another list"
+    with scenarios {
+  lines = """
+    Line 1
+      pass 1  col   1:  ␣  2×.  2×g  2×.
+      pass 2  col   1:  ␣  2×.  2×␣  2×.
+
+    Line 2
+      pass 1  col   1:  .  6×g  .
+      pass 2  col   1:  .  2×␣  2×g  2×␣  .
+
+    Line 3
+      pass 1  col   1:  2×.  4×M  2×.
+      pass 2  col   1:  ␣  .  ␣  2×.  ␣  .
+
+    Line 4
+      pass 1  col   1:  ␣  6×.
+      pass 2  col   1:  2×␣  4×.
+    """
+
+  warnings = no_shape("g\u{303}") + no_shape("\u{303}")
+  expected = success("8 columns wide and 4 lines tall", lines, warnings)
+  expect_with_spot("--keys g\u{303}gM --keys \u{303}. --without M\u{323}\u{304}", expected)
+}
+
+test "a list of only such keys leaves none" with scenarios {
+  none_left = refusal("there are no keys left to type with")
+  warnings = no_shape("x\u{304}") + no_shape("1\u{fe0f}\u{20e3}")
+  expected = CommandResult { ..none_left, stderr: warnings + none_left.stderr }
+  expect_with_spot("--keys 'x\u{304} 1\u{fe0f}\u{20e3}'", expected)
+}
