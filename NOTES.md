@@ -23,6 +23,7 @@
     `--lines`.
 12. A picture whose size or times change while it's read never gives a mixed portrait.
 13. No work is begun on a portrait of more than 1,000,000 characters.
+14. An accented key is never taken for the plain one.
 
 Rules 1 to 7 hold with shapes too, so damage to a picture is refused even if it's outside them.
 Rules 2 to 4 cover a caption's lines too.

@@ -1,4 +1,5 @@
 // The keys that the owner's machine has.
+import unicode
 import ./font { Key, space }
 
 // What an American office machine of the 1960s could type.
@@ -9,6 +10,17 @@ pub const usual_keys =
 pub spec fn are_in_order(keys: [Key]) -> Bool {
   every j in 0..keys.size {
     every i in 0..j { keys[i] < keys[j] }
+  }
+}
+
+fn is_mark(character: Char) -> Bool {
+  unicode.category(character) is :nonspacing_mark | :spacing_mark | :enclosing_mark
+}
+
+// Rule 14. Whether a list has this key with no combining mark after it.
+pub spec fn stands_alone(key: Key, list: [Char]) -> Bool {
+  any at in 0..list.size {
+    Int(list[at]) == key and (at + 1 == list.size or not is_mark(list[at + 1]))
   }
 }
 

@@ -81,7 +81,9 @@ type Failure = bad_input(Text) | write_failed(Text)
 fn print_message(message: Str) { Log.line("petportrait: {system.unquoted_line(message)}") }
 
 spec fn mentions(lists: [cli.AnyText], key: Key) -> Bool {
-  any list in lists { unicode.nfc(list.text()).bytes.has(key) }
+  any list in lists {
+    keyboard.stands_alone(key, unicode.nfc(list.text()).char_list())
+  }
 }
 
 spec fn can_press(options: Options, key: Key) -> Bool {

@@ -397,6 +397,7 @@ test "a letter with a combining accent is one key" with scenarios {
 
 // There are only a few, so that lists often share a key. On pet.pgm, the usual keys call for the
 // first three. The dash looks like an option, the comma like a separator, and ^ isn't a usual key.
+// The accent makes another key of the one before it.
 table SomeKey | text: Str {
   letter      | "M"
   comma       | ","
@@ -405,6 +406,7 @@ table SomeKey | text: Str {
   caret       | "^"
   space       | " "
   half        | "½"
+  accent      | "\u{303}"
 }
 
 table KeyOption | prefix: Str  | means_broken: Bool {
@@ -420,13 +422,15 @@ data KeyList { option: KeyOption, keys: SomeKeys }
 
 fn KeyList.text(self) -> Text { @keys.map(key => key.text).join("") }
 
+fn KeyList.has(self, key: Char) -> Bool { @text().replace("{key}\u{303}", "").char_list().has(key) }
+
 fn is_listed(key: Char, lists: [KeyList]) -> Bool {
   if lists.all(list => list.option.means_broken) { return keyboard.usual_keys.char_list().has(key) }
-  lists.any(list => not list.option.means_broken and list.text().char_list().has(key))
+  lists.any(list => not list.option.means_broken and list.has(key))
 }
 
 fn is_broken(key: Char, lists: [KeyList]) -> Bool {
-  lists.any(list => list.option.means_broken and list.text().char_list().has(key))
+  lists.any(list => list.option.means_broken and list.has(key))
 }
 
 test "all that's said about the keys counts, however it's split and ordered" (
@@ -448,7 +452,7 @@ test "all that's said about the keys counts, however it's split and ordered" (
 
   with_tool(() => {
     outcome = run_command(words.join(" "))
-    expect outcome.stderr.count("no letter shape for ½") == Int(is_listed('½', lists))
+    expect outcome.stderr.count("no letter shape for ½,") == Int(is_listed('½', lists))
     expect outcome.exit_code == if working.is_empty() { 2 } else { 0 }
     if outcome.exit_code == 0 {
       pressed = typist.follow(outcome.stdout).pressed
@@ -1466,7 +1470,7 @@ test "a caption is typed just if the machine has its keys, however they're liste
   words = lists.map(list => "{list.option.prefix}{shlex.quote(list.text())}").join(" ")
   text = name.map(key => key.text).join("")
   has_keys = text.char_list().all(key => {
-    key == ' ' or (key != '½' and is_listed(key, lists) and not is_broken(key, lists))
+    key == ' ' or (key <= '~' and is_listed(key, lists) and not is_broken(key, lists))
   })
 
   with_tool(() => {
@@ -1626,7 +1630,7 @@ test "the plain letter counts if it's listed too, and a mark doesn't join anothe
 
   warnings = no_shape("g\u{303}") + no_shape("\u{303}")
   expected = success("8 columns wide and 4 lines tall", lines, warnings)
-  expect_with_spot("--keys g\u{303}gM --keys \u{303}. --without M\u{323}\u{304}", expected)
+  expect_with_spot("--keys g\u{303}gM --keys \u{303}. --without M\u{304}\u{323}", expected)
 }
 
 test "a list of only such keys leaves none" with scenarios {
