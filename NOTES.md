@@ -61,8 +61,9 @@ Rules 2 to 4 cover a caption's lines too.
   pass are left out.
 - A listed key with no built-in shape, such as ½, isn't used. It's named in one warning, however
   often it's listed. If no key but the space bar is left, the run is refused.
-- An accented letter is one key, even if it's spelled with a combining mark. A tab, a line break or
-  any other kind of space in a list of keys is ignored, with no warning.
+- A tab, a line break or any other kind of space in a list of keys is ignored, with no warning,
+  though marks after it are a key of their own. A warning spells its key in Unicode's NFC, so both
+  spellings of é are one key.
 - Both forms of PGM are read (P2 and P5), at up to 16 bits. A file with several pictures is refused.
 - `P2` or `P5` has to be followed by white space or a comment, or the file isn't a PGM picture.
 - There's no limit on a picture's size, so a pipe that begins as a PGM does is read to its end.

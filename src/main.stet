@@ -106,11 +106,16 @@ spec fn working_keys(options: Options) -> [Key] {
   all.filter(key => can_press(options, key))
 }
 
-// A letter is joined to its accent first, so that é is never taken for an e.
-fn joined(lists: [cli.AnyText]) -> Text {
-  claim every key: Key { result.bytes.has(key) == mentions(lists, key) }
+// In NFC, é is the same key however it's spelled.
+fn spelling(list: cli.AnyText) -> Text { unicode.nfc(list.text()) }
 
-  lists.map(list => unicode.nfc(list.text())).join("")
+// Each list is read by itself, so that a mark at its start doesn't join another's last key.
+fn joined(lists: [cli.AnyText]) -> Text {
+  claim every key: Key {
+    key == font.space or result.bytes.has(key) == mentions(lists, key)
+  }
+
+  lists.map(list => keyboard.plain_keys(spelling(list))).join("")
 }
 
 fn choose_keys(options: Options) -> List<Key> {
@@ -121,7 +126,7 @@ fn choose_keys(options: Options) -> List<Key> {
   claim if succeeds { result == working_keys(options) }
 
   listed = if options.keys.is_empty() { keyboard.usual_keys } else { joined(options.keys) }
-  for key in keyboard.shapeless_keys(listed) {
+  for key in Set.of(options.keys.flat_map(list => keyboard.shapeless_keys(spelling(list)))) {
     print_message("there's no letter shape for {key}, so it won't be used")
   }
 
