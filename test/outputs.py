@@ -40,3 +40,12 @@ reader, writer = socket.socketpair()
 assert run([], writer).returncode == 0
 writer.close()
 assert reader.makefile("rb").read() == instructions
+
+# The picture can't take the instructions either.
+PICTURE = b"P5 2 1 255\nAz"
+pet = Path("pet.pgm")
+pet.write_bytes(PICTURE)
+with open(pet, "ab") as file:
+    done = subprocess.run([os.environ["PROGRAM"], "pet.pgm"], stdout=file, stderr=subprocess.PIPE)
+assert (done.returncode, pet.read_bytes()) == (2, PICTURE)
+assert done.stderr == b"petportrait: the instructions would be written to the picture's own file\n"
