@@ -11,7 +11,7 @@
 3. I'm never asked to press a key that my machine doesn't have, or one that I said is missing or
    broken, wherever on the command line I said it. The space bar is the one exception.
 4. The portrait fits on the paper that I said I have.
-5. The preview never overwrites my picture, and a picture that's cut short or malformed is refused.
+5. The program never writes to my picture, and a picture that's cut short or malformed is refused.
 6. Giving my keys in several lists gives the same instructions and preview as giving them in one.
 7. A preview never replaces a file of mine that has something in it and isn't a PNG, however the
    picture reaches the program, and whatever happens to the links that led to that file.
@@ -77,6 +77,8 @@ Rules 2 to 4 cover a caption's lines too.
 - If the preview can't be saved, no instructions are printed.
 - A run is refused if its preview is the file that its instructions are going to. For that file, or
   for the picture, the message says which it is, and not that it isn't a PNG.
+- A run whose instructions are going to its picture is refused before anything else is checked. If
+  its messages are going there, as with `2>> pet.pgm`, they're left out, even that refusal's.
 - A save stays with the file that the preview's name led to when it began, even if a link is then
   removed or changed. The run is also refused if the name has come to lead to a file that a preview
   mustn't replace.

@@ -78,7 +78,22 @@ fn Options.shapes(self) -> List<Shape> {
 // Each holds the message for the user.
 type Failure = bad_input(Text) | write_failed(Text)
 
-fn print_message(message: Str) { Log.line("petportrait: {system.unquoted_line(message)}") }
+const stdout_path: Path = "/dev/stdout"
+
+// Whether a stream goes to this file. A device or a pipe can't be spoiled, so it doesn't count.
+fn goes_to(stream: Path, path: Path) -> Bool {
+  io.stat(path)?.kind is some(:file) and io.is_same_file(stream, path)
+}
+
+fn goes_to_picture(stream: Path, options: Options) -> Bool {
+  options.picture is some(picture) and goes_to(stream, picture.path())
+}
+
+// Nothing is said if that would spoil the picture. If it can't be looked at, that has to be said.
+fn print_message(options: Options, message: Str) {
+  would_spoil = goes_to_picture("/dev/stderr", options) catch _ { false }
+  if not would_spoil { Log.line("petportrait: {system.unquoted_line(message)}") }
+}
 
 spec fn mentions(lists: [cli.AnyText], key: Key) -> Bool {
   any list in lists {
@@ -127,7 +142,7 @@ fn choose_keys(options: Options) -> List<Key> {
 
   listed = if options.keys.is_empty() { keyboard.usual_keys } else { joined(options.keys) }
   for key in Set.of(options.keys.flat_map(list => keyboard.shapeless_keys(spelling(list)))) {
-    print_message("there's no letter shape for {key}, so it won't be used")
+    print_message(options, "there's no letter shape for {key}, so it won't be used")
   }
 
   keys = keyboard.usable_keys(listed, broken: joined(options.without))
@@ -171,11 +186,6 @@ fn choose_layout(options: Options, keys: [Key]) -> Layout {
   } catch problem {
     fail bad_caption(problem)
   }
-}
-
-// A device or a pipe isn't replaced by a save, so only a regular file counts.
-fn is_printed_to(path: Path) -> Bool {
-  io.stat(path)?.kind is some(:file) and io.is_same_file("/dev/stdout", path)
 }
 
 fn begins_as_png(file: io.File) -> Bool {
@@ -246,7 +256,7 @@ fn Obstacle.refusal(self, options: Options) -> Failure {
 
 // Checks the file that a path leads to now.
 fn refuse_to_overwrite(options: Options, path: Path) {
-  if is_printed_to(path) { fail Obstacle.instructions.refusal(options) }
+  if goes_to(stdout_path, path) { fail Obstacle.instructions.refusal(options) }
   if options.picture is some(picture) and io.is_same_file(picture.path(), path) {
     fail Obstacle.picture.refusal(options)
   }
@@ -256,7 +266,7 @@ fn refuse_to_overwrite(options: Options, path: Path) {
 
 // Checks the file that a save here replaces, whether or not a path still leads there.
 fn refuse_to_overwrite_at(options: Options, place: Place) {
-  if place.holds("/dev/stdout") { fail Obstacle.instructions.refusal(options) }
+  if place.holds(stdout_path) { fail Obstacle.instructions.refusal(options) }
   if options.picture is some(picture) and place.holds(picture.path()) {
     fail Obstacle.picture.refusal(options)
   }
@@ -734,6 +744,13 @@ fn run(options: Options) {
 
   claim never uses Stdout except [print]
 
+  // Rule 5: nothing is printed until it's been found not to be going to the picture.
+  claim before print(_) {
+    any goes_to_picture(stream, checked) returned false {
+      stream == stdout_path and identical(checked, options)
+    }
+  }
+
   // Rule 1 is proved for a palette's keys, and those are all of the owner's.
   claim before fill(_, _, _, used, _) { used.keys == working_keys(options) }
 
@@ -752,6 +769,12 @@ fn run(options: Options) {
 
   // Rule 10: they end in the caption, just as it was written.
   claim before print(texts) { have_caption(texts, options) }
+
+  // This comes first, since a shell's > has emptied the picture, and this says why.
+  would_spoil = goes_to_picture(stdout_path, options) catch e { fail Failure.bad_input("{e}") }
+  if would_spoil {
+    fail Failure.bad_input("the instructions would be written to the picture's own file")
+  }
 
   keys = choose_keys(options)
   layout = choose_layout(options, keys)
@@ -800,7 +823,7 @@ fn main() -> u8 {
       :write_failed(message) => (u8(3), message)
     }
 
-    print_message(message)
+    print_message(options, message)
     return exit_code
   }
 
