@@ -91,8 +91,7 @@ pub fn Page.new<E: Copy>(
   scaler = Scaler(width, height, grid.columns * patch.width, grid.lines * patch.height)
   keeps_strips = grid.columns * grid.lines <= width * height / patch.area
   step = if keeps_strips { 1 } else { sample_step }
-  numbers = List.filled_by(scaler.strip_count().ceil_div(step), at => at * step)
-  scaled = cores.map(numbers, number => scale_strip(scaler, number, read_part))
+  scaled = scale_strips(scaler, step, read_part)
   middle = Middle.guess(strips.sample(scaled))
 
   var page = Page { grid, scaler, kept: if keeps_strips { scaled } else { none }, curve: [0; 256] }
@@ -103,6 +102,18 @@ pub fn Page.new<E: Copy>(
 
   page.curve = contrast.curve_for(counts, gamma, black)
   page
+}
+
+// Scales one strip in each `step`, from the top one.
+fn scale_strips<E: Copy>(
+  scaler: Scaler,
+  step: Size,
+  read_part: concurrent fn(Size, Size) -> List<u8> fails E,
+) -> List<Strip> {
+  claim if succeeds and step == 1 { start_at(result, 0) }
+
+  numbers = List.filled_by(scaler.strip_count().ceil_div(step), at => at * step)
+  cores.map(numbers, number => scale_strip(scaler, number, read_part))
 }
 
 fn scale_strip<E>(
