@@ -1,9 +1,8 @@
 # Notes
 
 ## Open questions
-- Should a caption be allowed a key that's missing or broken? Its ticket doesn't say. Rule 3 forbids
-  pressing that key, and rule 10 forbids changing the caption, so for now the run is refused. With
-  the usual keys, that includes `Rex <3`.
+- Should there be a limit on a picture that does begin as a PGM? None is given, so a pipe that begins
+  with `P5` and never ends is read until memory runs out.
 
 ## Rules that must always hold
 1. Each patch of my picture gets exactly the pair that trying every pair would pick, ties included.
@@ -24,6 +23,7 @@
 12. A picture whose size or times change while it's read never gives a mixed portrait.
 13. No work is begun on a portrait of more than 1,000,000 characters.
 14. An accented key is never taken for the plain one.
+15. A caption that needs a missing or broken key is refused.
 
 Rules 1 to 7 hold with shapes too, so damage to a picture is refused even if it's outside them.
 Rules 2 to 4 cover a caption's lines too.
@@ -66,7 +66,6 @@ Rules 2 to 4 cover a caption's lines too.
   spellings of é are one key.
 - Both forms of PGM are read (P2 and P5), at up to 16 bits. A file with several pictures is refused.
 - `P2` or `P5` has to be followed by white space or a comment, or the file isn't a PGM picture.
-- There's no limit on a picture's size, so a pipe that begins as a PGM does is read to its end.
 - A binary picture's last pixel may be followed by one line break, LF or CR LF, and nothing else. A
   plain picture may end in spaces and comments.
 - A P2 file needs a space or a line break after its last number, if that could have had another
