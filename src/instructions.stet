@@ -136,11 +136,7 @@ pub fn write(band: Portrait, first_line: Size) -> Text {
   claim result.starts_with("\nLine ")
 
   var text = ""
-  for at in 0..band.grid.lines {
-    invariant follow(text).size == at
-
-    add_line(edit text, first_line + at + 1, band.line(at))
-  }
+  for at in 0..band.grid.lines { add_line(edit text, first_line + at + 1, band.line(at)) }
 
   text
 }

@@ -87,11 +87,7 @@ fn all_pairs(keys: [Key]) -> List<Pair> {
   for at, first in keys {
     invariant every pair in pairs { at > 0 and pair.second <= pair.first <= keys[at - 1] }
 
-    for second in keys[..at + 1] {
-      invariant are_in_order(pairs)
-
-      pairs.push(Pair { first, second })
-    }
+    for second in keys[..at + 1] { pairs.push(Pair { first, second }) }
   }
 
   pairs

@@ -275,7 +275,6 @@ simd fn draw_line(pairs: [Pair], edit rows: [u8]) {
   for column, pair in pairs {
     var shades = pair.ink()
     for at in 0..patch.area { shades[at] = white - shades[at] }
-    prove every at in 0..patch.area { shades[at] == white - pair.ink()[at] }
 
     var start = 1 + column * patch.width
     for y in 0..patch.height {

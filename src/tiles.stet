@@ -94,8 +94,6 @@ pub inline fn inks(tiled: Tiled) -> Inks {
     }
 
     for k in 0..16 {
-      invariant every j in 0..k { rows[part][j] == row_ink(tiled, 16 * part + j) }
-
       rows[part][k] = add_bytes(tiled.load_le32(64 * part + 4 * k))
     }
   }

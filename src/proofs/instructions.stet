@@ -33,7 +33,6 @@ proof fn reads_blank_line(text: [u8], number: Int) {
   claim follow(numbered + " " + "leave" + " " + "blank")
     == follow(text) + [Line { ..typing.new_line(), number, pass: 2, next: :pass }]
 
-  typing.line_number_reads_back(number)
   typing.starts_line(text)
   typing.reads_word(text + "\nLine", " ", signed_decimal(number) + ":")
   typing.reads_word(numbered, " ", "leave")

@@ -49,12 +49,6 @@ proof fn spare_tile_adds_nothing(a: Tiled, b: Tiled, size: Int) {
   claim difference_up_to(a, b, size) == difference_up_to(a, b, patch.area)
 }
 
-proof fn row_total_is_no_farther(a: Tiled, b: Tiled, row: Int) {
-  require 0 <= row < 64
-  claim (row_ink(a, row) - row_ink(b, row)).abs()
-    <= difference_up_to(a, b, 4 * row + 4) - difference_up_to(a, b, 4 * row)
-}
-
 proof fn tile_total_is_no_farther(a: Tiled, b: Tiled, tile: Int) {
   require 0 <= tile <= count
   claim (ink_in(a, tile) - ink_in(b, tile)).abs()
@@ -64,8 +58,6 @@ proof fn tile_total_is_no_farther(a: Tiled, b: Tiled, tile: Int) {
   prove every row in 4 * tile..4 * tile + 4 {
     (row_ink(a, row) - row_ink(b, row)).abs()
       <= difference_up_to(a, b, 4 * row + 4) - difference_up_to(a, b, 4 * row)
-  } by {
-    row_total_is_no_farther(a, b, row)
   }
 }
 

@@ -45,8 +45,6 @@ pub proof fn skips_gap(text: [u8], gap: [u8]) {
 
 pub proof fn starts_line(text: [u8]) {
   claim follow(text + "\nLine") == follow(text) + [new_line()]
-
-  one_word("\n", "Line")
 }
 
 pub proof fn reads_word(text: [u8], gap: [u8], word: [u8]) {
@@ -55,7 +53,6 @@ pub proof fn reads_word(text: [u8], gap: [u8], word: [u8]) {
   claim current(text + gap + word) == current(text).read(word)
 
   one_word(gap, word)
-  prove text + gap + word == text + (gap + word)
 }
 
 proof fn lines_join(a: [List<u8>], b: [List<u8>]) {
