@@ -286,44 +286,55 @@ spec fn Place.has_passed_checks(self, options: Options) -> Bool {
       })
 }
 
-// Has `write` fill a hidden file, which then takes this name in one step, if it's safe to.
-fn Place.save<T: Owned, E>(self, options: Options, write: fn(system.FileId) -> T fails E) -> T {
-  // Rules 5 and 7: once the preview is on the disk, the checks are made of the very name that it's
-  // to take, in the very folder that it's in.
-  claim before Disk.draft(folder, name, _, _) { identical(folder, @folder) and name == @name }
-  claim before Disk.publish(_, _, _) {
-    sync returned _ and after sync(_) returned _ { @has_passed_checks(options) }
+// A hidden file, which is to take a place once it's been written.
+type Draft { place: Place, file: system.OpenFile }
+
+fn Draft.begin(take place: Place) -> Draft {
+  claim if succeeds {
+    any Disk.draft(folder, name, _, _) returned :ok(file) {
+      identical(file, result.file)
+        and identical(folder, result.place.folder)
+        and name == result.place.name
+    }
   }
 
-  draft = match take Disk.draft(@folder, @name, :writable, none) {
-    :ok(file) => file
+  match take Disk.draft(place.folder, place.name, :writable, none) {
+    :ok(file) => Draft { place, file }
     :failed(reason) => fail reason
   }
+}
 
-  written = {
-    made = write(draft.id())
+// Puts it in its place in one step, if it's safe to.
+fn Draft.publish(self, options: Options) {
+  // Rules 5 and 7: once the preview is on the disk, the checks are made of the very name that it's
+  // to take, in the very folder that it's in.
+  claim before Disk.publish(file, _, _) {
+    identical(file, @file)
+      and sync returned _
+      and after sync(_) returned _ { @place.has_passed_checks(options) }
+  }
 
-    // Files and links may have come or gone since the first check. Waiting for the disk is much of
-    // a run, so get that over with before looking again.
-    sync(draft)
+  // Files and links may have come or gone since the first check. Waiting for the disk is much of a
+  // run, so get that over with before looking again.
+  sync(@file)
 
-    // The preview's name may lead elsewhere by now, so it's no matter if that can't be read.
-    refuse_to_overwrite(options, options.preview_path()) catch io.Error(_) {}
-    refuse_to_overwrite_at(options, self)
-    match Disk.publish(draft, even_if_canceled: false, stays_open: true) {
-      :done => made
-      :failed(reason) => fail reason
-      else => fail FsError.busy
-    }
-  } catch e {
-    _ = Disk.unlink(draft)
-    _ = Disk.close(draft)
-    fail e
+  // The preview's name may lead elsewhere by now, so it's no matter if that can't be read.
+  refuse_to_overwrite(options, options.preview_path()) catch io.Error(_) {}
+  refuse_to_overwrite_at(options, @place)
+  match Disk.publish(@file, even_if_canceled: false, stays_open: true) {
+    :done => {}
+    :failed(reason) => fail reason
+    else => fail FsError.busy
   }
 
   // Where a folder can't be synced, most disks make a name durable along with its file.
-  sync(@folder) catch :unsupported | :invalid { sync(draft) }
-  written
+  sync(@place.folder) catch :unsupported | :invalid { sync(@file) }
+}
+
+// It's left alone if it's been published.
+fn Draft.discard(self) {
+  _ = Disk.unlink(@file)
+  _ = Disk.close(@file)
 }
 
 // Differs once a file has been rewritten. A program can put `modified` back, but not `changed`.
@@ -544,11 +555,16 @@ fn save_portrait<E: Copy>(
     return texts
   }
 
-  Place.open(path).save(options, draft => {
-    var (target, texts) = fill(Target { draft }, page, below, palette, read_part)
+  draft = Draft.begin(Place.open(path))
+  {
+    var (target, texts) = fill(Target { draft: draft.file.id() }, page, below, palette, read_part)
     target.flush()
+    draft.publish(options)
     texts
-  })
+  } catch e {
+    draft.discard()
+    fail e
+  }
 }
 
 // Returns none if there are no shapes, and so the whole picture is typed.
@@ -713,11 +729,11 @@ fn run(options: Options) {
       and is_safe_to_save(options, named)
   }
 
-  claim before Place.save(_, used, _) { identical(used, options) }
+  claim before Draft.publish(_, used) { identical(used, options) }
   claim never uses Disk.open_to_change except [Place.open, io.save]
-  claim never uses Disk.draft except [Place.save, io.save]
-  claim never uses Disk.publish except [Place.save, io.save]
-  claim never uses Disk.unlink except [Place.save, io.save]
+  claim never uses Disk.draft except [Draft.begin, io.save]
+  claim never uses Disk.publish except [Draft.publish, io.save]
+  claim never uses Disk.unlink except [Draft.discard, io.save]
   claim never uses files except [
     files.read,
     io.save,
@@ -741,7 +757,6 @@ fn run(options: Options) {
 
   // No instructions are printed unless the preview has been saved.
   claim before print(_) { Disk.publish returned :done or io.save returned _ }
-
   claim never uses Stdout except [print]
 
   // Rule 5: nothing is printed until it's been found not to be going to the picture.

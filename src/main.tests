@@ -624,6 +624,15 @@ test "a file that can be written but not read is left alone" with scenarios {
   })
 }
 
+test "a draft that's been published isn't lost by discarding it"
+    with Fs, Disk, FileInfo, FileControl = FakeDisk.new() {
+  draft = Draft.begin(Place.open("preview.png"))
+  draft.file.write_at(0, old_preview)
+  expect Disk.publish(draft.file, even_if_canceled: false, stays_open: true) is :done
+  draft.discard()
+  expect io.read("preview.png") == old_preview
+}
+
 test "a preview can be saved in a folder that can't be listed" with scenarios {
   with_tool(() => {
     scenarios.write_file("drop/old.png", old_preview)
@@ -1491,7 +1500,8 @@ test "whatever fails, a captioned preview is the old one or the whole new one" w
 const narrow = "P2\n# a pet\n3 5\n9\n9 5 9\n5 1 5\n2 0 2\n5 1 5\n9 7 9\n"
 
 fn over_the_limit(size: Str) -> Text {
-  "the portrait would be {size}, which is more than 1,000,000 characters (lower --columns or --lines)"
+  "the portrait would be {size}, which is more than 1,000,000 characters "
+    + "(lower --columns or --lines)"
 }
 
 test "a portrait of more than a million characters is refused" with scenarios {

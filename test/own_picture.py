@@ -1,5 +1,5 @@
 #!/usr/bin/env python3
-"""Sends each stream to the picture's own file, by each kind of name. Nothing may be written there."""
+"""Sends each stream to the picture's own file, by each kind of name, and expects it unchanged."""
 import itertools
 import os
 import subprocess
