@@ -1,8 +1,10 @@
 # Notes
 
 ## Open questions
-- Should there be a limit on a picture that does begin as a PGM? None is given, so a pipe that begins
-  with `P5` and never ends is read until memory runs out.
+- Should there be a limit on a picture that does begin as a PGM? None is given, so a pipe that
+  begins as one and never ends is read until memory runs out.
+- Does rule 5 cover a run that has no picture that it knows of? `pet.pgm --help >> pet.pgm`, or a
+  mistyped option with `2>> pet.pgm`, still prints there, as does `cat pet.pgm | … >> pet.pgm`.
 
 ## Rules that must always hold
 1. Each patch of my picture gets exactly the pair that trying every pair would pick, ties included.
