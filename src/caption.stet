@@ -67,7 +67,7 @@ spec fn is_centered(pass: [Key], name: [u8], columns: Int) -> Bool {
   }
 }
 
-// Rule 10. Whether the last two lines that are typed are a blank one, and the name in both passes.
+// Rule 9. Whether the last two lines that are typed are a blank one, and the name in both passes.
 pub spec fn comes_last(lines: [Line], name: [u8], columns: Int) -> Bool {
   if lines.size < 3 { return false }
   (blank, last) = (lines[lines.size - 2], lines[lines.size - 1])

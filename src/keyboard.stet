@@ -22,7 +22,7 @@ spec fn is_alone_at(key: Key, list: [Char], at: Int) -> Bool {
   list.get(at) == Char(key) and not (list.get(at + 1) is some(next) and is_mark(next))
 }
 
-// Rule 14. Whether a list has this key with no combining mark after it.
+// Rule 3. Whether a list has this key with no combining mark after it.
 pub spec fn stands_alone(key: Key, list: [Char]) -> Bool {
   any at in 0..list.size { is_alone_at(key, list, at) }
 }

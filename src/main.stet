@@ -163,7 +163,7 @@ spec fn owners_caption(options: Options) -> [u8] {
   if options.caption is some(written) { written.text().trim_chars(" ").bytes } else { [] }
 }
 
-// Rule 11: a caption takes just two lines from the portrait's paper.
+// Rule 9: a caption takes just two lines from the portrait's paper.
 spec fn is_portraits_room(options: Options, room: Grid) -> Bool {
   room.columns == options.columns
     and room.lines == options.lines - if owners_caption(options).size > 0 { 2 } else { 0 }
@@ -306,7 +306,7 @@ fn Draft.begin(take place: Place) -> Draft {
 
 // Puts it in its place in one step, if it's safe to.
 fn Draft.publish(self, options: Options) {
-  // Rules 5 and 7: once the preview is on the disk, the checks are made of the very name that it's
+  // Rule 5: once the preview is on the disk, the checks are made of the very name that it's
   // to take, in the very folder that it's in.
   claim before Disk.publish(file, _, _) {
     identical(file, @file)
@@ -717,7 +717,7 @@ spec fn is_safe_to_save(options: Options, path: Path) -> Bool {
 }
 
 fn run(options: Options) {
-  // Rules 5 and 7: the only file that's written is the preview, once it's been found not to be the
+  // Rule 5: the only file that's written is the preview, once it's been found not to be the
   // picture, and to hold nothing but a PNG.
   claim before io.save(saved, _) {
     is_previews_file(options, saved) and is_safe_to_save(options, saved)
@@ -782,7 +782,7 @@ fn run(options: Options) {
     go_with_preview(texts, working_keys(options), owners_paper(options))
   }
 
-  // Rule 10: they end in the caption, just as it was written.
+  // Rule 9: they end in the caption, just as it was written.
   claim before print(texts) { have_caption(texts, options) }
 
   // This comes first, since a shell's > has emptied the picture, and this says why.

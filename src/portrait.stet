@@ -53,7 +53,7 @@ fn fit(width: Size, height: Size, paper: Grid) -> Grid {
 // quicker than filling that much memory.
 pub type Page { pub readonly grid: Grid, scaler: Scaler, kept: List<Strip>?, curve: Curve }
   claim if @kept is some(kept) { start_at(kept, 0) }
-  claim @grid.columns * @grid.lines <= 1_000_000  // Rule 13
+  claim @grid.columns * @grid.lines <= 1_000_000  // Rule 10
 
 // Whether these are the page's strips, in order, and start at the top of a line.
 spec fn start_at(scaled: [Strip], line: Int) -> Bool {
@@ -82,7 +82,7 @@ pub fn Page.new<E: Copy>(
     result.grid.columns <= paper.columns and result.grid.lines <= paper.lines
   }
 
-  // Rule 13: no work is begun on a larger one.
+  // Rule 10: no work is begun on a larger one.
   claim before Scaler.new(_, _, across, down) { across * down <= 1_000_000 * patch.area }
 
   grid = fit(width, height, paper)
