@@ -1649,3 +1649,124 @@ test "a list of only such keys leaves none" with scenarios {
   expected = CommandResult { ..none_left, stderr: warnings + none_left.stderr }
   expect_with_spot("--keys 'x\u{304} 1\u{fe0f}\u{20e3}'", expected)
 }
+
+test "a picture may have 16 bits, and --gamma may darken it" with scenarios {
+  lines = """
+    Line 1
+      pass 1  col   1:  2×K  3×T  Y
+      pass 2  col   1:  @  2×Q  L  i
+
+    Line 2
+      pass 1  col   1:  j  (  .  2×"  q
+      pass 2  col   1:  3×T  !  ␣  _
+    """
+
+  picture = "P5\n# a pet\n6 4\n65535\n(017:>CELLUS5;>BGIPPYWb^BFKMTT][fboiOQXXa_jfsm,t"
+  expect_portrait(picture, "--columns 6 --gamma 0.8", "6 columns wide and 2 lines tall", lines)
+}
+
+test "a tie goes to the earlier key, whichever is listed first" with scenarios {
+  lines = """
+    Line 1
+      pass 1  col   1:  3×(
+      pass 2  nothing
+    """
+
+  picture = "P2\n# a pet\n3 2\n255\n160 160 160\n160 160 160\n"
+  expect_portrait(picture, "--columns 3 --keys ')('", "3 columns wide and 1 line tall", lines)
+}
+
+test "a preview that goes to /dev/null makes no file" with scenarios {
+  lines = """
+    Line 1
+      pass 1  col   1:  2×M  2×/
+      pass 2  col   1:  M  ␣  .
+
+    Line 2
+      pass 1  col   1:  2×M  2×/
+      pass 2  col   1:  .  ␣  .
+
+    Line 3
+      pass 1  col   1:  M  2×/  .
+      pass 2  col   1:  ␣  /  ␣  .
+
+    Line 4
+      pass 1  col   1:  3×/  .
+      pass 2  col   1:  /  .
+
+    Line 5
+      pass 1  col   1:  2×/  .
+      pass 2  col   1:  .  ␣  .
+
+    Line 6
+      pass 1  col   1:  2×/  .  _
+      pass 2  col   1:  .  ␣  .
+
+    Line 7
+      pass 1  col   1:  /  .  /  M
+      pass 2  col   1:  ␣  .  ␣  .
+
+    Line 8
+      pass 1  col   1:  2×.  /  M
+      pass 2  col   1:  .
+
+    Line 9
+      pass 1  col   1:  .  2×/  M
+      pass 2  col   1:  2×.  _
+
+    Line 10
+      pass 1  col   1:  .  /  M  /
+      pass 2  col   1:  ␣  /  ␣  /
+    """
+
+  with_tool(() => {
+    scenarios.write_file("pet.pgm", "P5\n# a pet\n3 12\n255\n!8O(?V/F]6Md=TkD[rKbyRi&Yp-`w4g$;n+B")
+    before = all_files()
+    expect run_command("pet.pgm --columns 4 --keys M/._ -p /dev/null")
+      == success("4 columns wide and 10 lines tall", lines)
+    expect all_files() == before
+  })
+}
+
+const square = "P2 2 2 9\n0 3\n6 9\n"
+
+test "a plain picture isn't overwritten by another spelling of its name" with scenarios {
+  with_tool(() => {
+    scenarios.write_file("pet.pgm", square)
+    expect_refusal("pet.pgm --columns 4 -p ./pet.pgm", "the preview would overwrite the picture")
+  })
+}
+
+test "a preview's folder isn't made for it" with scenarios {
+  with_tool(() => {
+    scenarios.write_file("pet.pgm", square)
+    before = all_files()
+    stderr = "petportrait: can't save the preview: \"nowhere/out.png\": no such file or folder\n"
+    expect run_command("pet.pgm --columns 4 -p nowhere/out.png")
+      == CommandResult { exit_code: 3, stderr }
+    expect all_files() == before
+  })
+}
+
+test "a plain picture whose last number may be cut short is refused" with scenarios {
+  with_tool(() => {
+    scenarios.write_file("pet.pgm", "P2 2 1 255\n100 25")
+    problem = "its last number may be cut short, since no space or line break follows it"
+    expect_refusal("pet.pgm --columns 4", "can't read the picture: {problem}")
+  })
+}
+
+test "a command line that makes no sense is refused, and makes no file" with scenarios {
+  (options, message) = each(
+    ("--outline 0,0 2,0 0,2", "--outline has to be"),
+    ("--sample", "name a PICTURE or pass --sample, but not both"),
+  )
+
+  with_tool(() => {
+    scenarios.write_file("pet.pgm", square)
+    before = all_files()
+    outcome = run_command("pet.pgm {options}")
+    expect outcome.exit_code == 2 and outcome.stdout == "" and outcome.stderr.contains(message)
+    expect all_files() == before
+  })
+}
