@@ -7,11 +7,12 @@ import system { Disk, FsError }
 import unicode
 import unix { FileInfo }
 import ./caption { Caption }
-import ./contrast { Gamma }
 import ./cutout { Cutout }
+import ./failure { Failure }
 import ./font { Key }
 import ./instructions
 import ./keyboard
+import ./options { Options, is_picture, is_preview, owners_caption, owners_paper }
 import ./palette { Palette, is_typable }
 import ./patch
 import ./pgm
@@ -22,61 +23,6 @@ import ./sample
 import ./shapes { Outline, Rectangle, Shape }
 import ./sheet { Band, Sheet, are_right }
 import ./typing { follow }
-
-// Prints instructions for typing a pet's portrait, and saves a preview of it.
-//
-// To leave out the room, mark the pet with any mix of shapes. A pixel is kept if its center is in a
-// shape or on its edge. The rest is left bare or trimmed off, and doesn't affect the shading. A
-// shape's numbers count the picture's pixels, right and down from 0,0 at its top left corner.
-// They're whole, from -1000000 to 1000000, and W and H are at least 1. The sample is 384 by 496.
-//
-// A caption adds a blank line and then its text, centered and bold. Both come out of --lines. It
-// can be as long as the portrait is wide, and can use only keys that your machine has.
-//
-// Once it's fitted to the paper, the portrait can have at most 1,000,000 characters. That's its
-// columns times its lines, without a caption's two.
-data Options {
-  picture: cli.File?,          // a grayscale picture, in the PGM format
-  sample: Bool,                // use Biscuit, the built-in beagle, in place of a picture
-  preview: cli.File?,          // where to save the preview, as a PNG (default: preview.png)
-  box: List<Rectangle>,        // keep a rectangle, W wide and H tall, with its top left at X,Y
-  oval: List<Rectangle>,       // keep the ellipse that just fills that rectangle
-  outline: List<Outline>,      // keep what's inside a loop of three or more points
-  caption: cli.AnyText?,       // text to type under the portrait, such as your pet's name
-  keys: List<cli.AnyText>,     // keys that your machine has (default: letters, digits, usual signs)
-  without: List<cli.AnyText>,  // keys that are missing or broken
-  columns: Columns = 80,       // the most characters across the page
-  lines: Lines = 62,           // the most lines down the page
-  gamma: Gamma = 1.8,          // higher for a lighter portrait, lower for a darker one
-} where sample == (picture is none), "name a PICTURE or pass --sample, but not both"
-
-Options is cli.Cli {
-  picture as "PICTURE",
-  preview as "-p --preview FILE",
-  box as "--box X,Y,W,H",
-  oval as "--oval X,Y,W,H",
-  outline as "--outline 'X,Y X,Y X,Y ...'",
-  caption as "--caption TEXT",
-  keys as "-k --keys KEYS",
-  without as "--without KEYS"
-}
-
-fn default_preview() -> Path { "preview.png" }
-
-fn Options.preview_path(self) -> Path {
-  if @preview is some(file) { file.path() } else { default_preview() }
-}
-
-fn Options.paper(self) -> Grid { Grid { columns: @columns, lines: @lines } }
-
-fn Options.shapes(self) -> List<Shape> {
-  @box.map(frame => Shape.box(frame))
-    + @oval.map(frame => Shape.oval(frame))
-    + @outline.map(outline => Shape.outline(outline))
-}
-
-// Each holds the message for the user.
-type Failure = bad_input(Text) | write_failed(Text)
 
 const stdout_path: Path = "/dev/stdout"
 
@@ -158,10 +104,6 @@ fn bad_caption(problem: caption.Problem) -> Failure { :bad_input("--caption {pro
 
 // How the paper is shared. The portrait gets as much of `room` as suits its shape.
 type Layout { room: Grid, caption: Caption? }
-
-spec fn owners_caption(options: Options) -> [u8] {
-  if options.caption is some(written) { written.text().trim_chars(" ").bytes } else { [] }
-}
 
 // Rule 9: a caption takes just two lines from the portrait's paper.
 spec fn is_portraits_room(options: Options, room: Grid) -> Bool {
@@ -689,19 +631,6 @@ fn print(texts: [Text]) {
   io.with_stdout(add => for text in texts { add(text) })
 }
 
-spec fn is_picture(options: Options, path: Path) -> Bool {
-  options.picture is some(file) and path == file.path()
-}
-
-// These two read the options for themselves, so that a slip in the code's helpers is caught.
-spec fn is_preview(options: Options, path: Path) -> Bool {
-  if options.preview is some(file) { path == file.path() } else { path == default_preview() }
-}
-
-spec fn owners_paper(options: Options) -> Grid {
-  Grid { columns: options.columns, lines: options.lines }
-}
-
 spec fn is_previews_file(options: Options, path: Path) -> Bool {
   last file_details.resolve_link(named) returned found
     and is_preview(options, named)
@@ -804,34 +733,8 @@ fn run(options: Options) {
   }
 }
 
-// Without quotes, a shape that has spaces falls apart into words, which look like extra pictures or
-// unknown options. Then it's the shape that the message should be about.
-fn blame_split_shape(take e: cli.Error) -> cli.Error {
-  if e.reason is not (:too_many | :unknown_option) { return e }
-
-  var words = Env.args().map(arg => "{arg}").reversed()
-  while words.pop() is some(word) and word != "--" {
-    (option, joined_value) = word.cut('=')
-    if option is not ("--box" | "--oval" | "--outline" | "-k" | "--keys" | "--without"
-        | "--caption") {
-      continue
-    }
-
-    value = joined_value else words.pop() else ""
-    misfit = match option {
-      "--box" | "--oval" if Rectangle.read(value) is none => Rectangle.misfit
-      "--outline" if Outline.read(value) is none => Outline.misfit
-      else => continue
-    }
-
-    return cli.invalid("petportrait", system.unquoted_line("{option} {misfit}"))
-  }
-
-  e
-}
-
 fn main() -> u8 {
-  options = cli.read<Options>("petportrait") catch e { return cli.report(blame_split_shape(e)) }
+  options = Options.read() catch e { return cli.report(e) }
   run(options) catch failure {
     (exit_code, message) = match failure {
       :bad_input(message) => (u8(2), message)
