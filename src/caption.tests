@@ -27,7 +27,7 @@ test "only printable ASCII is typed, even at the ends" {
 }
 
 test "a caption can have only the keys that can be pressed" {
-  usable = keyboard.usable_keys("Rex", broken: "x")
+  usable = keyboard.machine_with("Rex", broken: "x")
   expect Caption.read("R e", usable)?.keys == "R e".bytes
   expect Caption.read("Rex", usable) fails :missing_key('x')
   expect Caption.read("re", usable) fails :missing_key('r')

@@ -4,7 +4,6 @@ import cores
 import file_details
 import io
 import system { Disk, FsError }
-import unicode
 import unix { FileInfo }
 import ./caption { Caption }
 import ./cutout { Cutout }
@@ -12,7 +11,7 @@ import ./failure { Failure }
 import ./font { Key }
 import ./instructions
 import ./keyboard
-import ./options { Options, is_picture, is_preview, owners_caption, owners_paper }
+import ./options { Options, is_picture, is_preview, owners_caption, owners_keys, owners_paper }
 import ./palette { Palette, is_typable }
 import ./patch
 import ./pgm
@@ -41,63 +40,25 @@ fn print_message(options: Options, message: Str) {
   if not would_spoil { Log.line("petportrait: {system.unquoted_line(message)}") }
 }
 
-spec fn mentions(lists: [cli.AnyText], key: Key) -> Bool {
-  any list in lists {
-    keyboard.stands_alone(key, unicode.nfc(list.text()).char_list())
-  }
-}
-
-spec fn can_press(options: Options, key: Key) -> Bool {
-  is_listed = if options.keys.is_empty() {
-    keyboard.usual_keys.bytes.has(key)
-  } else {
-    mentions(options.keys, key)
-  }
-
-  key == font.space or (is_listed and not mentions(options.without, key))
-}
-
-// This depends only on which keys can be pressed, and not on how they were listed (rule 6).
-spec fn working_keys(options: Options) -> [Key] {
-  claim every key: Key { result.has(key) == can_press(options, key) }
-  claim keyboard.are_in_order(result)
-
-  all = range_list(0, 95).map(at => Key(font.space + at))
-  prove every key: Key { all[key - font.space] == key }
-  all.filter(key => can_press(options, key))
-}
-
-// In NFC, é is the same key however it's spelled.
-fn spelling(list: cli.AnyText) -> Text { unicode.nfc(list.text()) }
-
-// Each list is read by itself, so that a mark at its start doesn't join another's last key.
-fn joined(lists: [cli.AnyText]) -> Text {
-  claim every key: Key {
-    key == font.space or result.bytes.has(key) == mentions(lists, key)
-  }
-
-  lists.map(list => keyboard.plain_keys(spelling(list))).join("")
-}
-
 fn choose_keys(options: Options) -> List<Key> {
   claim if succeeds {
-    every key: Key { result.has(key) == can_press(options, key) }
+    every key: Key {
+      result.has(key) == keyboard.can_press(options.keys, options.without, key)
+    }
   }
 
-  claim if succeeds { result == working_keys(options) }
+  claim if succeeds { result == owners_keys(options) }
 
-  listed = if options.keys.is_empty() { keyboard.usual_keys } else { joined(options.keys) }
-  for key in Set.of(options.keys.flat_map(list => keyboard.shapeless_keys(spelling(list)))) {
+  machine = keyboard.choose(options.keys, broken: options.without)
+  for key in Set.of(machine.shapeless) {
     print_message(options, "there's no letter shape for {key}, so it won't be used")
   }
 
-  keys = keyboard.usable_keys(listed, broken: joined(options.without))
-  if keys == [font.space] {
+  if machine.usable == [font.space] {
     fail Failure.bad_input("there are no keys left to type with")
   }
 
-  proof same_members_sorted(keys, working_keys(options), (a, b) => a < b)
-  keys
+  machine.usable
 }
 
 fn bad_caption(problem: caption.Problem) -> Failure { :bad_input("--caption {problem.message()}") }
@@ -696,19 +657,19 @@ fn run(options: Options) {
   }
 
   // Rule 1 is proved for a palette's keys, and those are all of the owner's.
-  claim before fill(_, _, _, used, _) { used.keys == working_keys(options) }
+  claim before fill(_, _, _, used, _) { used.keys == owners_keys(options) }
 
   // Rules 2, 3 and 4: following all that's printed gives the preview, and needs only the owner's
   // keys and paper.
   claim if succeeds {
     io.printed() is some(text)
       and last png.Encoder.finish(preview) returned _
-      and are_right(text, preview, working_keys(options), owners_paper(options))
+      and are_right(text, preview, owners_keys(options), owners_paper(options))
   }
 
   // They're the same instructions if the printing then fails.
   claim before print(texts) {
-    go_with_preview(texts, working_keys(options), owners_paper(options))
+    go_with_preview(texts, owners_keys(options), owners_paper(options))
   }
 
   // Rule 9: they end in the caption, just as it was written.

@@ -425,7 +425,10 @@ fn KeyList.text(self) -> Text { @keys.map(key => key.text).join("") }
 fn KeyList.has(self, key: Char) -> Bool { @text().replace("{key}\u{303}", "").char_list().has(key) }
 
 fn is_listed(key: Char, lists: [KeyList]) -> Bool {
-  if lists.all(list => list.option.means_broken) { return keyboard.usual_keys.char_list().has(key) }
+  if lists.all(list => list.option.means_broken) {
+    return keyboard.usual_keys.any(usual => Char(usual) == key)
+  }
+
   lists.any(list => not list.option.means_broken and list.has(key))
 }
 

@@ -2,6 +2,8 @@
 import cli
 import system
 import ./contrast { Gamma }
+import ./font { Key }
+import ./keyboard
 import ./portrait { Columns, Grid, Lines }
 import ./shapes { Outline, Rectangle, Shape }
 
@@ -98,6 +100,10 @@ pub spec fn is_picture(options: Options, path: Path) -> Bool {
 
 pub spec fn is_preview(options: Options, path: Path) -> Bool {
   if options.preview is some(file) { path == file.path() } else { path == default_preview() }
+}
+
+pub spec fn owners_keys(options: Options) -> [Key] {
+  keyboard.working_keys(options.keys, options.without)
 }
 
 pub spec fn owners_paper(options: Options) -> Grid {

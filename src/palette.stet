@@ -123,7 +123,7 @@ pub fn Palette.new(keys: [Key]) -> Palette {
 }
 
 // Most machines have the usual keys, so their palette is worked out when the program is built.
-pub const usual: Palette = Palette(keyboard.usable_keys(keyboard.usual_keys, broken: ""))
+pub const usual: Palette = Palette(keyboard.usable_keys(keyboard.usual_keys, broken: []))
 
 // The ink to ask for where the picture is black. It's a fifth more than the darkest pair's mean,
 // so that eyes and noses get the heaviest pairs, and not just the most even ones.

@@ -1,15 +1,14 @@
 import ./keyboard
 
-fn palette_of(listed: Str) -> Palette { Palette(keyboard.usable_keys(listed, "")) }
+fn palette_of(listed: Str) -> Palette { Palette(keyboard.machine_with(listed)) }
+fn usual_palette() -> Palette { Palette(keyboard.usable_keys(keyboard.usual_keys, [])) }
 
 test "each pair is listed once, from the lightest to the darkest" {
   names = palette_of("M.").pairs.map(pair => "{Char(pair.first)}{Char(pair.second)}")
   expect names == ["  ", ". ", "..", "M ", "M.", "MM"]
 }
 
-test "the usual keys make a few thousand pairs" {
-  expect palette_of(keyboard.usual_keys).pairs.size == 84 * 85 / 2
-}
+test "the usual keys make a few thousand pairs" { expect usual_palette().pairs.size == 84 * 85 / 2 }
 
 test "a patch that looks just like a pair gets that pair" {
   palette = palette_of(`/\-|oX`)
@@ -22,7 +21,7 @@ test "heavier keys can type a darker black" {
 }
 
 test "an even gray gets a pair with about as much ink" {
-  palette = palette_of(keyboard.usual_keys)
+  palette = usual_palette()
   for gray in 30..=100 by 10 {
     typed = patch.total_ink(palette.closest(tiles.of([u8(gray); patch.area])).ink()) / patch.area
     expect (typed - gray).abs() <= 12
@@ -30,7 +29,7 @@ test "an even gray gets a pair with about as much ink" {
 }
 
 test "the palette that's built in is the one that a run would work out" {
-  expect usual == palette_of(keyboard.usual_keys)
+  expect usual == usual_palette()
 }
 
 test "equally dark pairs go in the order of their keys, and the first wins a tie" {

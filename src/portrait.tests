@@ -48,7 +48,7 @@ test "each patch comes from its own part of the picture" {
     if (at % 36 / 12, at / 36 / 20) is (2, 0) | (0, 1) { 0 } else { white }
   })
 
-  palette = Palette(keyboard.usable_keys("M", ""))
+  palette = Palette(keyboard.machine_with("M"))
   source = Picture { width: 36, height: 40, pixels }
   portrait = compose(source, Grid { columns: 3, lines: 2 }, 1.0, palette)
   expect portrait.pairs.map(pair => pair.first) == "  MM  ".bytes
@@ -109,7 +109,7 @@ fn expect_exhaustive_choices(source: Picture, grid: Grid, keys: [Key]) {
 
 test "each patch gets an exhaustive search's pair" (keys: [Key; 7], shades: [u8; 24]) {
   source = plain.resize(Picture { width: 6, height: 4, pixels: shades }, 36, 40)
-  usable = keyboard.usable_keys(keys.map(key => "{Char(key)}").join(""), "")
+  usable = keyboard.usable_keys(keys, [])
   expect_exhaustive_choices(source, Grid { columns: 3, lines: 2 }, usable)
 }
 
@@ -117,7 +117,7 @@ test "so it does when the picture is scaled, on lines that start anywhere in a s
   shades: [u8; 70],
 ) {
   (source, grid) = (Picture { width: 5, height: 14, pixels: shades }, Grid { columns: 3, lines: 5 })
-  keys = keyboard.usable_keys("M/._", "")
+  keys = keyboard.machine_with("M/._")
   scaled = plain.resize(source, 36, 100)
   expect_exhaustive_choices(scaled, grid, keys)
   expect compose(source, grid, 1.8, Palette(keys)) == compose(scaled, grid, 1.8, Palette(keys))
@@ -127,13 +127,13 @@ test "a sample that misleads doesn't change the portrait" {
   // The black pixel is a sixteenth of the sample, but isn't a hundredth of the picture.
   pixels = List.filled_by(24 * 60, at => if at == 0 { 0 } else { u8(100 + at % 97) })
   source = Picture { width: 24, height: 60, pixels }
-  expect_exhaustive_choices(source, Grid { columns: 2, lines: 3 }, keyboard.usable_keys("M/._", ""))
+  expect_exhaustive_choices(source, Grid { columns: 2, lines: 3 }, keyboard.machine_with("M/._"))
 }
 
 test "the sample pet gets an exhaustive search's pairs, from all the usual keys" {
   set_time_limit(120s)
   source = plain.resize(sample.pet(), 120, 160)
-  keys = keyboard.usable_keys(keyboard.usual_keys, "")
+  keys = keyboard.usable_keys(keyboard.usual_keys, [])
   expect_exhaustive_choices(source, Grid { columns: 10, lines: 8 }, keys)
 }
 
@@ -141,7 +141,7 @@ test "the sample pet gets an exhaustive search's pairs, from all the usual keys"
 fn expect_plain_portrait(source: Picture, marked: [Shape], paper: Grid) -> Int? {
   expected = try plain.cut_out(source, marked)
   pet = Cutout.of(marked, source.width, source.height) else panic("some pixels are kept")
-  palette = Palette(keyboard.usable_keys("M/.", ""))
+  palette = Palette(keyboard.machine_with("M/."))
   found = Page(pet.width, pet.height, pet, paper, 1.8, 200, (from, to) => {
     pet.part(from, to, (i, j) => source.part(i, j))
   })
