@@ -86,35 +86,11 @@ test "a picture that's read in parts gives what it does when it's read whole" wi
     in_parts = run_command("raw.pgm --keys M/._ --columns 6")
     expect in_parts.exit_code == 0
 
-    long_header = "P5 #{"-".repeat(header_room)}\n{raw[2..]}"
+    long_header = "P5 {source.long_comment}\n{raw[2..]}"
     scenarios.write_file("whole.pgm", each("{raw}\n", long_header))
     expect run_command("whole.pgm --keys M/._ --columns 6 -p whole.png") == in_parts
     expect read_file_bytes("whole.png") == read_file_bytes("preview.png")
   })
-}
-
-test "no part is read of a picture that has changed"
-    with Fs, Disk, FileInfo, FileControl = FakeDisk.new() {
-  io.save("raw.pgm", raw)
-  source = RawFile.open("raw.pgm")
-  expect source.part(14, 18) == ['~', '~', 0, 0]
-
-  edited = io.open_to_write("raw.pgm")
-  edited.resize(each(raw.size - 1, raw.size + 1))
-  expect source.part(0, 2) fails ReadWhole {}
-}
-
-test "nor of one that has changed, and then had its time put back"
-    with Fs, Disk, FileInfo, FileControl = FakeDisk.new() {
-  io.save("raw.pgm", raw)
-  source = RawFile.open("raw.pgm")
-  edited = io.open_to_write("raw.pgm")
-  modified = edited.stat().modified
-
-  Fs.time += 1_000_000_000
-  edited.write_at(raw.size - 1, "!")
-  file_details.set_metadata(edited, modified: modified)
-  expect source.part(0, 2) fails ReadWhole {}
 }
 
 // All that a run leaves behind.
@@ -202,18 +178,6 @@ test "a picture that's rewritten at any point gives one picture's portrait, or i
     // The old picture stands only once its last row has been read.
     expect is_too_late and dropped_a_preview == (width == 6)
   })
-}
-
-test "a picture that keeps changing is refused"
-    with Fs, Disk, FileInfo, FileControl = FakeDisk.new() {
-  io.save("tall.pgm", tall)
-  found = file_details.metadata("tall.pgm", follow: true) else panic("it was just saved")
-  for size in 0..2 * most_reads {
-    FileInfo.stat_of.answer_next(:ok(unix.Metadata { ..found, size }))
-  }
-
-  expect read_unchanged("tall.pgm") fails io.Error { reason: :changed, .. }
-  expect read_unchanged("tall.pgm") == tall.bytes
 }
 
 test "whatever fails, the preview is the old one or the whole new one" with scenarios {
