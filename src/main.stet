@@ -8,6 +8,8 @@ import unix { FileInfo }
 import ./caption { Caption }
 import ./cutout { Cutout }
 import ./failure { Failure }
+import ./files/location { Location, Place }
+import ./files/overwrite { goes_to_picture, stderr_path, stdout_path }
 import ./files/source { RawFile, ReadWhole }
 import ./font { Key }
 import ./instructions
@@ -24,20 +26,9 @@ import ./shapes { Outline, Rectangle, Shape }
 import ./sheet { Band, Sheet, are_right }
 import ./typing { follow }
 
-const stdout_path: Path = "/dev/stdout"
-
-// Whether a stream goes to this file. A device or a pipe can't be spoiled, so it doesn't count.
-fn goes_to(stream: Path, path: Path) -> Bool {
-  io.stat(path)?.kind is some(:file) and io.is_same_file(stream, path)
-}
-
-fn goes_to_picture(stream: Path, options: Options) -> Bool {
-  options.picture is some(picture) and goes_to(stream, picture.path())
-}
-
 // Nothing is said if that would spoil the picture. If it can't be looked at, that has to be said.
 fn print_message(options: Options, message: Str) {
-  would_spoil = goes_to_picture("/dev/stderr", options) catch _ { false }
+  would_spoil = goes_to_picture(stderr_path, options) catch _ { false }
   if not would_spoil { Log.line("petportrait: {system.unquoted_line(message)}") }
 }
 
@@ -92,102 +83,8 @@ fn choose_layout(options: Options, keys: [Key]) -> Layout {
   }
 }
 
-fn begins_as_png(file: io.File) -> Bool {
-  file.read_exact(0, png.signature.size) is some(start) and start == png.signature
-}
-
-// Whether a save would lose nothing but a PNG. It fails if the file can't be read.
-fn may_replace(path: Path) -> Bool {
-  // Only a regular file is replaced, and a pipe or a device mustn't be read.
-  found = io.stat(path) else return true
-  if found.kind is not :file or found.size == 0 { return true }
-
-  begins_as_png(io.open(path) catch io.Error { reason: :missing, .. } { return true })
-}
-
-// A name in a folder that's held open, so that no change to a link can make it mean another file.
-// It isn't an `io.Folder`, since that has to be one that can be listed.
-type Place { folder: system.OpenFile, name: List<u8> }
-
-fn Place.open(path: Path) -> Place {
-  name = path.name() else fail FsError.invalid
-  if path.display().ends_with("/") { fail FsError.invalid }
-
-  match take Disk.open_to_change(:path(path)) {
-    :ok(folder) => Place { folder, name: name.bytes }
-    :failed(reason) => fail reason
-  }
-}
-
-fn Place.stat(self) -> unix.Metadata? {
-  match FileInfo.stat(@folder.entry(@name), false) {
-    :ok(found) => found
-    :failed(:missing) => none
-    :failed(reason) => fail reason
-  }
-}
-
-fn Place.holds(self, path: Path) -> Bool {
-  @stat() is some(here)
-    and io.stat(path) is some(there)
-    and (here.device, here.inode) == (there.device, there.inode)
-}
-
-// Like `may_replace`.
-fn Place.may_replace(self) -> Bool {
-  found = @stat() else return true
-  if found.kind is not :file or found.size == 0 { return true }
-
-  match take Disk.open(@folder.entry(@name), :read, :private) {
-    :ok(file) => begins_as_png(io.File.of(file, "the old preview"))
-    :failed(:missing) => true
-    :failed(reason) => fail reason
-  }
-}
-
-// What the preview mustn't replace.
-type Obstacle = instructions | picture | other_file
-
-fn Obstacle.refusal(self, options: Options) -> Failure {
-  file = match self {
-    :instructions => "the instructions"
-    :picture => "the picture"
-    :other_file => "\"{options.preview_path()}\", which isn't a PNG"
-  }
-
-  :bad_input("the preview would overwrite {file}")
-}
-
-// Checks the file that a path leads to now.
-fn refuse_to_overwrite(options: Options, path: Path) {
-  if goes_to(stdout_path, path) { fail Obstacle.instructions.refusal(options) }
-  if options.picture is some(picture) and io.is_same_file(picture.path(), path) {
-    fail Obstacle.picture.refusal(options)
-  }
-
-  if not may_replace(path) { fail Obstacle.other_file.refusal(options) }
-}
-
-// Checks the file that a save here replaces, whether or not a path still leads there.
-fn refuse_to_overwrite_at(options: Options, place: Place) {
-  if place.holds(stdout_path) { fail Obstacle.instructions.refusal(options) }
-  if options.picture is some(picture) and place.holds(picture.path()) {
-    fail Obstacle.picture.refusal(options)
-  }
-
-  if not place.may_replace() { fail Obstacle.other_file.refusal(options) }
-}
-
 fn sync(file: system.OpenFile) {
   if Disk.sync(file, whole: true) is :failed(reason) { fail reason }
-}
-
-spec fn Place.has_passed_checks(self, options: Options) -> Bool {
-  (any Place.may_replace(checked) returned true { identical(checked, self) })
-    and (options.picture is none
-      or any Place.holds(checked, other) returned false {
-        identical(checked, self) and is_picture(options, other)
-      })
 }
 
 // A hidden file, which is to take a place once it's been written.
@@ -215,7 +112,7 @@ fn Draft.publish(self, options: Options) {
   claim before Disk.publish(file, _, _) {
     identical(file, @file)
       and sync returned _
-      and after sync(_) returned _ { @place.has_passed_checks(options) }
+      and after sync(_) returned _ { overwrite.has_passed(:place(@place), options) }
   }
 
   // Files and links may have come or gone since the first check. Waiting for the disk is much of a
@@ -223,8 +120,8 @@ fn Draft.publish(self, options: Options) {
   sync(@file)
 
   // The preview's name may lead elsewhere by now, so it's no matter if that can't be read.
-  refuse_to_overwrite(options, options.preview_path()) catch io.Error(_) {}
-  refuse_to_overwrite_at(options, @place)
+  overwrite.check(:path(options.preview_path()), options) catch io.Error(_) {}
+  overwrite.check(:place(@place), options)
   match Disk.publish(@file, even_if_canceled: false, stays_open: true) {
     :done => {}
     :failed(reason) => fail reason
@@ -364,11 +261,11 @@ fn save_portrait<E: Copy>(
   proved require can_go_below(page, below, palette.keys)
   claim if succeeds { are_complete(result, palette.keys, page, below) }
 
-  refuse_to_overwrite(options, options.preview_path())
+  overwrite.check(:path(options.preview_path()), options)
   path = file_details.resolve_link(options.preview_path())
   if is_device(path) {
     (target, texts) = fill(Target { draft: none }, page, below, palette, read_part)
-    refuse_to_overwrite(options, path)
+    overwrite.check(:path(path), options)
     io.save(path, target.unwritten)
     return texts
   }
@@ -513,25 +410,17 @@ spec fn is_previews_file(options: Options, path: Path) -> Bool {
     and found == path
 }
 
-spec fn is_safe_to_save(options: Options, path: Path) -> Bool {
-  last may_replace(path) returned true
-    and (options.picture is none
-      or (last io.is_same_file(first, second) returned false
-        and is_picture(options, first)
-        and second == path))
-}
-
 fn run(options: Options) {
   // Rule 5: the only file that's written is the preview, once it's been found not to be the
   // picture, and to hold nothing but a PNG.
   claim before io.save(saved, _) {
-    is_previews_file(options, saved) and is_safe_to_save(options, saved)
+    is_previews_file(options, saved) and overwrite.has_passed(:path(saved), options)
   }
 
   claim before Place.open(saved) {
     is_previews_file(options, saved)
       and last file_details.resolve_link(named) returned _
-      and is_safe_to_save(options, named)
+      and overwrite.has_passed(:path(named), options)
   }
 
   claim before Draft.publish(_, used) { identical(used, options) }
@@ -557,7 +446,7 @@ fn run(options: Options) {
     is_picture(options, path) or is_preview(options, path) or is_previews_file(options, path)
   }
 
-  claim never uses io.open except [RawFile.open, source.read_unchanged, may_replace]
+  claim never uses io.open except [RawFile.open, source.read_unchanged, Location.open]
   claim never uses io.read
 
   // No instructions are printed unless the preview has been saved.
