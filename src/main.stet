@@ -4,10 +4,10 @@ import cores
 import file_details
 import io
 import system { Disk, FsError }
-import unix { FileInfo }
 import ./caption { Caption }
 import ./cutout { Cutout }
 import ./failure { Failure }
+import ./files/draft { Draft }
 import ./files/location { Location, Place }
 import ./files/overwrite { goes_to_picture, stderr_path, stdout_path }
 import ./files/source { RawFile, ReadWhole }
@@ -23,7 +23,7 @@ import ./png
 import ./portrait { Columns, Grid, Lines, Page, Portrait }
 import ./sample
 import ./shapes { Outline, Rectangle, Shape }
-import ./sheet { Band, Sheet, are_right }
+import ./sheet { Band, Sheet, Sink, are_right }
 import ./typing { follow }
 
 // Nothing is said if that would spoil the picture. If it can't be looked at, that has to be said.
@@ -83,85 +83,6 @@ fn choose_layout(options: Options, keys: [Key]) -> Layout {
   }
 }
 
-fn sync(file: system.OpenFile) {
-  if Disk.sync(file, whole: true) is :failed(reason) { fail reason }
-}
-
-// A hidden file, which is to take a place once it's been written.
-type Draft { place: Place, file: system.OpenFile }
-
-fn Draft.begin(take place: Place) -> Draft {
-  claim if succeeds {
-    any Disk.draft(folder, name, _, _) returned :ok(file) {
-      identical(file, result.file)
-        and identical(folder, result.place.folder)
-        and name == result.place.name
-    }
-  }
-
-  match take Disk.draft(place.folder, place.name, :writable, none) {
-    :ok(file) => Draft { place, file }
-    :failed(reason) => fail reason
-  }
-}
-
-// Puts it in its place in one step, if it's safe to.
-fn Draft.publish(self, options: Options) {
-  // Rule 5: once the preview is on the disk, the checks are made of the very name that it's
-  // to take, in the very folder that it's in.
-  claim before Disk.publish(file, _, _) {
-    identical(file, @file)
-      and sync returned _
-      and after sync(_) returned _ { overwrite.has_passed(:place(@place), options) }
-  }
-
-  // Files and links may have come or gone since the first check. Waiting for the disk is much of a
-  // run, so get that over with before looking again.
-  sync(@file)
-
-  // The preview's name may lead elsewhere by now, so it's no matter if that can't be read.
-  overwrite.check(:path(options.preview_path()), options) catch io.Error(_) {}
-  overwrite.check(:place(@place), options)
-  match Disk.publish(@file, even_if_canceled: false, stays_open: true) {
-    :done => {}
-    :failed(reason) => fail reason
-    else => fail FsError.busy
-  }
-
-  // Where a folder can't be synced, most disks make a name durable along with its file.
-  sync(@place.folder) catch :unsupported | :invalid { sync(@file) }
-}
-
-// It's left alone if it's been published.
-fn Draft.discard(self) {
-  _ = Disk.unlink(@file)
-  _ = Disk.close(@file)
-}
-
-// Where the preview goes. A device, such as /dev/null, can only be given all of it at once, so with
-// no `draft` it's all left `unwritten`.
-type Target { draft: system.FileId?, written: Size = 0, unwritten: List<u8> = [] }
-
-// A draft is written in pieces of just this size, since a disk takes whole pages a third faster.
-const piece_size = 64 * 1024
-
-fn Target.flush(edit self) {
-  draft = @draft else return
-  draft.write_at(@written, @unwritten)
-  @written += @unwritten.size
-  @unwritten.clear()
-}
-
-fn Target.add(edit self, bytes: [u8]) {
-  var rest = bytes
-  while not rest.is_empty() {
-    part = rest.first_items(piece_size - @unwritten.size % piece_size)
-    rest = rest[part.size..]
-    @unwritten.extend(part)
-    if @unwritten.size == piece_size { @flush() }
-  }
-}
-
 // Whether these are the right instructions for the last preview that was encoded.
 spec fn go_with_preview(texts: [Text], keys: [Key], paper: Grid) -> Bool {
   last png.Encoder.finish(preview) returned _
@@ -203,30 +124,30 @@ spec fn is_whole_sheet(
     and preview.size.0 == typed.grid.columns * patch.width
 }
 
-type Output { target: Target, sheet: Sheet }
+type Output<S> { sink: S, sheet: Sheet }
 
 // Works out the bands on all cores, and writes each to the preview while the later ones are made.
 // The caption's lines go `below` them. Returns the instructions too, in parts.
-fn fill<E: Copy>(
-  take target: Target,
+fn fill<S: Sink + Owned, E: Copy>(
+  take sink: S,
   page: Page,
   below: Portrait?,
   palette: Palette,
   read_part: concurrent fn(Size, Size) -> List<u8> fails E,
-) -> (Target, List<Text>) {
+) -> (S, List<Text>) {
   proved require can_go_below(page, below, palette.keys)
   claim if succeeds { are_complete(result.1, palette.keys, page, below) }
   claim before Band.new(_, _, used, _) { used.keys == palette.keys }
 
   height = page.grid.lines + (below?.grid.lines else 0)
   (empty, start) = Sheet.start(Grid { ..page.grid, lines: height })
-  target.add(start)
+  sink.add(start)
   var output = cores.fold(
     page.bands(),
     :in_order,
-    Output { target, sheet: empty },
+    Output { sink, sheet: empty },
     first_line => Band(page, first_line, palette, read_part),
-    (edit so_far, take band) => so_far.sheet.add(band, piece => so_far.target.add(piece)),
+    (edit so_far, take band) => so_far.sheet.add(band, piece => so_far.sink.add(piece)),
   )
 
   spec above = output.sheet.bands
@@ -234,12 +155,12 @@ fn fill<E: Copy>(
   if below is some(lines) {
     band = Band.of(lines, page.grid.lines)
     proof sheet.one_more_stacks(above, band, page.grid.columns, palette.keys)
-    output.sheet.add(band, piece => output.target.add(piece))
+    output.sheet.add(band, piece => output.sink.add(piece))
   }
 
   (end, texts) = output.sheet.finish(proof_only(palette.keys))
-  output.target.add(end)
-  (take output.target, texts)
+  output.sink.add(end)
+  (take output.sink, texts)
 }
 
 // Whether it's a name such as /dev/null or /dev/fd/3, which `io.save` writes to and doesn't
@@ -248,6 +169,13 @@ fn is_device(path: Path) -> Bool {
   text = path.display()
   names = text.split('/').filter(name => name is not ("" | "."))
   text.starts_with("/") and names is ["dev", below, ..] and below != "shm" and not names.has("..")
+}
+
+// A device can only be given the whole preview at once, so its pieces are gathered here.
+type Gathered { bytes: List<u8> = [] }
+
+Gathered is Sink {
+  fn add(edit self, bytes: [u8]) { @bytes.extend(bytes) }
 }
 
 // Saves the preview, and returns the instructions.
@@ -264,16 +192,16 @@ fn save_portrait<E: Copy>(
   overwrite.check(:path(options.preview_path()), options)
   path = file_details.resolve_link(options.preview_path())
   if is_device(path) {
-    (target, texts) = fill(Target { draft: none }, page, below, palette, read_part)
+    (gathered, texts) = fill(Gathered {}, page, below, palette, read_part)
     overwrite.check(:path(path), options)
-    io.save(path, target.unwritten)
+    io.save(path, gathered.bytes)
     return texts
   }
 
   draft = Draft.begin(Place.open(path))
   {
-    var (target, texts) = fill(Target { draft: draft.file.id() }, page, below, palette, read_part)
-    target.flush()
+    var (writer, texts) = fill(draft.writer(), page, below, palette, read_part)
+    writer.flush()
     draft.publish(options)
     texts
   } catch e {

@@ -591,15 +591,6 @@ test "a file that can be written but not read is left alone" with scenarios {
   })
 }
 
-test "a draft that's been published isn't lost by discarding it"
-    with Fs, Disk, FileInfo, FileControl = FakeDisk.new() {
-  draft = Draft.begin(Place.open("preview.png"))
-  draft.file.write_at(0, old_preview)
-  expect Disk.publish(draft.file, even_if_canceled: false, stays_open: true) is :done
-  draft.discard()
-  expect io.read("preview.png") == old_preview
-}
-
 test "a preview can be saved in a folder that can't be listed" with scenarios {
   with_tool(() => {
     scenarios.write_file("drop/old.png", old_preview)
