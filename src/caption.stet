@@ -2,7 +2,7 @@
 import ./font { Key, space }
 import ./palette { Pair }
 import ./portrait { Columns, Grid, Portrait }
-import ./sheet
+import ./sheet { Band }
 import ./typing { Line }
 
 // A blank line, and then the text.
@@ -77,12 +77,25 @@ pub spec fn comes_last(lines: [Line], name: [u8], columns: Int) -> Bool {
     and is_centered(last.second, name, columns)
 }
 
-// The lines to add to a portrait that's this wide. Each key is struck twice, to make it bold.
-pub fn Caption.centered(self, columns: Columns) -> Portrait {
+// Refuses a caption that's longer than the portrait is wide.
+pub fn Caption.check_width(self, columns: Columns) {
   claim fails == (@keys.size > columns)
-  claim if succeeds { @is_laid_out(result, columns) }
 
   if @keys.size > columns { fail Problem.too_long(@keys.size, columns) }
+}
+
+// The caption's part of the sheet, under a portrait of this size.
+pub fn Caption.band(self, above: Grid) -> Band {
+  proved require @keys.size <= above.columns
+  claim result.first_line == above.lines and @is_laid_out(result.typed, above.columns)
+
+  Band.of(@centered(above.columns), above.lines)
+}
+
+// The pairs of its two lines. Each key is struck twice, to make it bold.
+fn Caption.centered(self, columns: Columns) -> Portrait {
+  proved require @keys.size <= columns
+  claim @is_laid_out(result, columns)
 
   start = columns + (columns - @keys.size) / 2
   pairs = List.filled_by(added_lines * columns, at => {

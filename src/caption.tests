@@ -4,7 +4,9 @@ const all_keys = List.filled_by(95, at => Key(space + at))
 
 // The caption's two lines, with a bar between them.
 fn laid_out(text: Str, columns: Columns) -> Text? {
-  lines = (try Caption.read(text, all_keys)).centered(columns)
+  name = try Caption.read(text, all_keys)
+  name.check_width(columns)
+  lines = name.centered(columns)
   expect lines.grid == Grid { columns, lines: 2 }
   expect lines.pairs.all(pair => pair.first == pair.second)
   [0, 1].map(at => lines.line(at).map(pair => "{Char(pair.first)}").join("")).join("|")

@@ -83,83 +83,110 @@ fn choose_layout(options: Options, keys: [Key]) -> Layout {
   }
 }
 
-// Whether these are the right instructions for the last preview that was encoded.
-spec fn go_with_preview(texts: [Text], keys: [Key], paper: Grid) -> Bool {
+// What's to be typed: the picture or the pet that's cut out of it, fitted to a page, and any
+// caption.
+type Plan { pet: Cutout?, page: Page, caption: Caption? }
+  claim if @caption is some(name) { name.keys.size <= @page.grid.columns }
+
+// `read_part` does what `Picture.part` does, for a picture of this width and height.
+fn Plan.new<E: Copy>(
+  options: Options,
+  layout: Layout,
+  palette: Palette,
+  width: Size,
+  height: Size,
+  read_part: concurrent fn(Size, Size) -> List<u8> fails E,
+) -> Plan {
+  proved require layout.suits(options, palette.keys)
+  claim if succeeds { result.suits(options, palette.keys) }
+  claim before Page.new(_, _, _, room, _, _, _) { is_portraits_room(options, room) }
+
+  pet = find_pet(options.shapes(), width, height)
+  page = Page(
+    pet?.width else width,
+    pet?.height else height,
+    pet,
+    layout.room,
+    options.gamma,
+    palette.black(),
+    (from, to) => typed_part(pet, from, to, read_part),
+  ) catch portrait.TooLarge(e) {
+    fail too_large(e.grid)
+  }
+
+  if layout.caption is some(name) {
+    name.check_width(page.grid.columns) catch problem { fail bad_caption(problem) }
+  }
+
+  Plan { pet, page, caption: layout.caption }
+}
+
+// Whether it has the owner's caption, if any, and needs only these keys and the owner's paper.
+spec fn Plan.suits(self, options: Options, keys: [Key]) -> Bool {
+  paper = owners_paper(options)
+  caption.is_read(@caption, owners_caption(options), keys)
+    and keys.has(font.space)
+    and @page.grid.columns <= paper.columns
+    and @page.grid.lines + (if @caption is none { 0 } else { 2 }) <= paper.lines
+}
+
+// Whether these instructions and the last preview that was encoded make a finished sheet. Following
+// them gives that preview (rule 2), needs only these keys (rule 3) and the owner's paper (rule 4),
+// and ends in the owner's caption, if there is one, centered in the preview's width (rule 9).
+spec fn is_finished(texts: [Text], options: Options, keys: [Key]) -> Bool {
+  (text, name) = (sheet.joined(texts), owners_caption(options))
   last png.Encoder.finish(preview) returned _
-    and are_right(sheet.joined(texts), preview, keys, paper)
-}
-
-// Whether they end in the owner's caption, if there is one, centered in that preview's width.
-spec fn have_caption(texts: [Text], options: Options) -> Bool {
-  name = owners_caption(options)
-  last png.Encoder.finish(preview) returned _
-    and (name.size == 0
-      or caption.comes_last(follow(sheet.joined(texts)), name, preview.size.0 / patch.width))
-}
-
-// Whether any lines that go below a page are as wide as it, and have only these keys.
-spec fn can_go_below(page: Page, below: Portrait?, keys: [Key]) -> Bool {
-  lines = below else return true
-  lines.grid.columns == page.grid.columns and every pair in lines.pairs { is_typable(pair, keys) }
-}
-
-// Whether they go with the last preview, need no more paper than a page and the lines below it,
-// and end in those lines.
-spec fn are_complete(texts: [Text], keys: [Key], page: Page, below: Portrait?) -> Bool {
-  last png.Encoder.finish(preview) returned _
-    and is_whole_sheet(sheet.joined(texts), preview, keys, page.grid, below)
-}
-
-spec fn is_whole_sheet(
-  text: [u8],
-  preview: png.Encoder,
-  keys: [Key],
-  above: Grid,
-  below: Portrait?,
-) -> Bool {
-  typed = below else return are_right(text, preview, keys, above)
-  lines = Lines.of(above.lines + typed.grid.lines) else return false
-  are_right(text, preview, keys, Grid { ..above, lines })
-    and sheet.ends_with(follow(text), typed)
-    and preview.size.0 == typed.grid.columns * patch.width
+    and are_right(text, preview, keys, owners_paper(options))
+    and (name.size == 0 or caption.comes_last(follow(text), name, preview.size.0 / patch.width))
 }
 
 type Output<S> { sink: S, sheet: Sheet }
 
-// Works out the bands on all cores, and writes each to the preview while the later ones are made.
-// The caption's lines go `below` them. Returns the instructions too, in parts.
-fn fill<S: Sink + Owned, E: Copy>(
+// Works out the portrait's bands on all cores, and gives each to the sink while the later ones are
+// made. The caption's band comes last. Returns the sink, and the instructions in parts.
+fn Plan.fill<S: Sink + Owned, E: Copy>(
+  self,
   take sink: S,
-  page: Page,
-  below: Portrait?,
+  options: ProofOnly<Options>,
   palette: Palette,
   read_part: concurrent fn(Size, Size) -> List<u8> fails E,
 ) -> (S, List<Text>) {
-  proved require can_go_below(page, below, palette.keys)
-  claim if succeeds { are_complete(result.1, palette.keys, page, below) }
+  proved require @suits(options, palette.keys)
+  claim if succeeds { is_finished(result.1, options, palette.keys) }
   claim before Band.new(_, _, used, _) { used.keys == palette.keys }
 
-  height = page.grid.lines + (below?.grid.lines else 0)
-  (empty, start) = Sheet.start(Grid { ..page.grid, lines: height })
+  grid = @page.grid
+  lines = grid.lines + if @caption is none { 0 } else { caption.added_lines }
+  (empty, start) = Sheet.start(Grid { ..grid, lines })
   sink.add(start)
   var output = cores.fold(
-    page.bands(),
+    @page.bands(),
     :in_order,
     Output { sink, sheet: empty },
-    first_line => Band(page, first_line, palette, read_part),
+    first_line => Band(
+      @page,
+      first_line,
+      palette,
+      (from, to) => typed_part(@pet, from, to, read_part),
+    ),
     (edit so_far, take band) => so_far.sheet.add(band, piece => so_far.sink.add(piece)),
   )
 
   spec above = output.sheet.bands
-  proof sheet.page_stacks(above, page.grid, palette.keys)
-  if below is some(lines) {
-    band = Band.of(lines, page.grid.lines)
-    proof sheet.one_more_stacks(above, band, page.grid.columns, palette.keys)
+  proof sheet.page_stacks(above, grid, palette.keys)
+  if @caption is some(name) {
+    band = name.band(grid)
+    proof sheet.one_more_stacks(above, band, grid.columns, palette.keys)
     output.sheet.add(band, piece => output.sink.add(piece))
   }
 
+  spec bands = output.sheet.bands
   (end, texts) = output.sheet.finish(proof_only(palette.keys))
   output.sink.add(end)
+  if @caption is some(name) {
+    proof caption.reads_back(name, bands[bands.size - 1].typed, follow(sheet.joined(texts)))
+  }
+
   (take output.sink, texts)
 }
 
@@ -176,38 +203,6 @@ type Gathered { bytes: List<u8> = [] }
 
 Gathered is Sink {
   fn add(edit self, bytes: [u8]) { @bytes.extend(bytes) }
-}
-
-// Saves the preview, and returns the instructions.
-fn save_portrait<E: Copy>(
-  options: Options,
-  page: Page,
-  below: Portrait?,
-  palette: Palette,
-  read_part: concurrent fn(Size, Size) -> List<u8> fails E,
-) -> List<Text> {
-  proved require can_go_below(page, below, palette.keys)
-  claim if succeeds { are_complete(result, palette.keys, page, below) }
-
-  overwrite.check(:path(options.preview_path()), options)
-  path = file_details.resolve_link(options.preview_path())
-  if is_device(path) {
-    (gathered, texts) = fill(Gathered {}, page, below, palette, read_part)
-    overwrite.check(:path(path), options)
-    io.save(path, gathered.bytes)
-    return texts
-  }
-
-  draft = Draft.begin(Place.open(path))
-  {
-    var (writer, texts) = fill(draft.writer(), page, below, palette, read_part)
-    writer.flush()
-    draft.publish(options)
-    texts
-  } catch e {
-    draft.discard()
-    fail e
-  }
 }
 
 // Returns none if there are no shapes, and so the whole picture is typed.
@@ -238,7 +233,39 @@ fn typed_part<E>(
   if pet is some(cut) { cut.part(from, to, read_part) } else { read_part(from, to) }
 }
 
-fn type_picture<E: Copy>(
+// Saves the preview, and returns the instructions.
+fn save_preview<E: Copy>(
+  plan: Plan,
+  options: Options,
+  palette: Palette,
+  read_part: concurrent fn(Size, Size) -> List<u8> fails E,
+) -> List<Text> {
+  proved require plan.suits(options, palette.keys)
+  claim if succeeds { is_finished(result, options, palette.keys) }
+
+  overwrite.check(:path(options.preview_path()), options)
+  path = file_details.resolve_link(options.preview_path())
+  if is_device(path) {
+    (gathered, texts) = plan.fill(Gathered {}, proof_only(options), palette, read_part)
+    overwrite.check(:path(path), options)
+    io.save(path, gathered.bytes)
+    return texts
+  }
+
+  draft = Draft.begin(Place.open(path))
+  {
+    var (writer, texts) = plan.fill(draft.writer(), proof_only(options), palette, read_part)
+    writer.flush()
+    draft.publish(options)
+    texts
+  } catch e {
+    draft.discard()
+    fail e
+  }
+}
+
+// Saves the preview of a picture that `read_part` reads, and returns the instructions.
+fn plan_and_save<E: Copy>(
   options: Options,
   layout: Layout,
   palette: Palette,
@@ -247,83 +274,49 @@ fn type_picture<E: Copy>(
   read_part: concurrent fn(Size, Size) -> List<u8> fails E,
 ) -> List<Text> {
   proved require layout.suits(options, palette.keys)
-  claim if succeeds { go_with_preview(result, palette.keys, options.paper()) }
-  claim if succeeds { have_caption(result, options) }
-  claim before Page.new(_, _, _, room, _, _, _) { is_portraits_room(options, room) }
+  claim if succeeds { is_finished(result, options, palette.keys) }
 
-  pet = find_pet(options.shapes(), width, height)
-  page = Page(
-    pet?.width else width,
-    pet?.height else height,
-    pet,
-    layout.room,
-    options.gamma,
-    palette.black(),
-    (from, to) => typed_part(pet, from, to, read_part),
-  ) catch portrait.TooLarge(e) {
-    fail too_large(e.grid)
-  }
-
-  below = layout.caption?.centered(page.grid.columns) catch problem { fail bad_caption(problem) }
-  texts = save_portrait(
-    options,
-    page,
-    below,
-    palette,
-    (from, to) => typed_part(pet, from, to, read_part),
-  ) catch io.Error { reason, .. } | FsError(reason) {
+  plan = Plan(options, layout, palette, width, height, read_part)
+  save_preview(plan, options, palette, read_part) catch io.Error { reason, .. } | FsError(reason) {
     fail Failure.write_failed("can't save the preview: {io.error(options.preview_path(), reason)}")
   }
-
-  if layout.caption is some(name) and below is some(lines) {
-    proof caption.reads_back(name, lines, follow(sheet.joined(texts)))
-  }
-
-  texts
 }
 
-fn type_in_memory(
-  options: Options,
-  layout: Layout,
-  palette: Palette,
-  source: Picture,
-) -> List<Text> {
+// Reads the picture in the quickest way that works, saves its preview, and returns the
+// instructions.
+fn read_and_save(options: Options, layout: Layout, palette: Palette) -> List<Text> {
   proved require layout.suits(options, palette.keys)
+  claim if succeeds { is_finished(result, options, palette.keys) }
 
-  type_picture(
+  if options.picture is some(named) {
+    {
+      file = RawFile.open(named.path())
+      (width, height) = (file.raw.width, file.raw.height)
+      return plan_and_save(
+        options,
+        layout,
+        palette,
+        width,
+        height,
+        (from, to) => file.part(from, to),
+      )
+    } catch ReadWhole(_) {}
+  }
+
+  whole = if options.picture is some(named) {
+    source.read_whole(named.path())
+  } else {
+    sample.pet()
+  }
+
+  plan_and_save(
     options,
     layout,
     palette,
-    source.width,
-    source.height,
-    (from, to) => source.part(from, to),
+    whole.width,
+    whole.height,
+    (from, to) => whole.part(from, to),
   )
-}
-
-fn type_from_file(options: Options, layout: Layout, palette: Palette, path: Path) -> List<Text> {
-  proved require layout.suits(options, palette.keys)
-
-  source = RawFile.open(path)
-  type_picture(
-    options,
-    layout,
-    palette,
-    source.raw.width,
-    source.raw.height,
-    (from, to) => source.part(from, to),
-  )
-}
-
-// Saves the preview, and returns the instructions.
-fn type_portrait(options: Options, layout: Layout, palette: Palette) -> List<Text> {
-  proved require layout.suits(options, palette.keys)
-  claim if succeeds { go_with_preview(result, palette.keys, options.paper()) }
-  claim if succeeds { have_caption(result, options) }
-
-  file = options.picture else return type_in_memory(options, layout, palette, sample.pet())
-  type_from_file(options, layout, palette, file.path()) catch ReadWhole(_) {
-    type_in_memory(options, layout, palette, source.read_whole(file.path()))
-  }
 }
 
 fn print(texts: [Text]) {
@@ -389,7 +382,7 @@ fn run(options: Options) {
   }
 
   // Rule 1 is proved for a palette's keys, and those are all of the owner's.
-  claim before fill(_, _, _, used, _) { used.keys == owners_keys(options) }
+  claim before Plan.fill(_, _, _, used, _) { used.keys == owners_keys(options) }
 
   // Rules 2, 3 and 4: following all that's printed gives the preview, and needs only the owner's
   // keys and paper.
@@ -399,13 +392,9 @@ fn run(options: Options) {
       and are_right(text, preview, owners_keys(options), owners_paper(options))
   }
 
-  // They're the same instructions if the printing then fails.
-  claim before print(texts) {
-    go_with_preview(texts, owners_keys(options), owners_paper(options))
-  }
-
-  // Rule 9: they end in the caption, just as it was written.
-  claim before print(texts) { have_caption(texts, options) }
+  // They're the same instructions if the printing then fails, and they end in the caption, just as
+  // it was written (rule 9).
+  claim before print(texts) { is_finished(texts, options, owners_keys(options)) }
 
   // This comes first, since a shell's > has emptied the picture, and this says why.
   would_spoil = goes_to_picture(stdout_path, options) catch e { fail Failure.bad_input("{e}") }
@@ -416,9 +405,9 @@ fn run(options: Options) {
   keys = choose_keys(options)
   layout = choose_layout(options, keys)
   texts = if keys == palette.usual.keys {
-    type_portrait(options, layout, palette.usual)
+    read_and_save(options, layout, palette.usual)
   } else {
-    type_portrait(options, layout, Palette(keys))
+    read_and_save(options, layout, Palette(keys))
   }
 
   print(texts) catch e {
