@@ -4,4 +4,4 @@ stet 55 sha384:26ddffcae810c9e652173bd82c143449b901fbec22662ef3d37be99e9c436ea6b
 limits src/main.stet
   may read $1, /dev/stdout, /dev/stderr
   may edit $--preview, preview.png
-  only src/main, src/files/ may use files
+  only src/files/ may use files

@@ -6,7 +6,10 @@ import sim
 import system { FakeDisk }
 import server/scenarios { CommandResult, read_file, read_file_bytes, run_command, start_command }
 import ./drawn { Scene }
+import ./pgm
+import ./picture { Picture }
 import ./plain
+import ./shapes { Rectangle, Shape }
 import ./typist
 
 // Black on the left and white on the right, in the shape of four columns and one line.

@@ -1,7 +1,6 @@
 // Puts the instructions and the preview together, band by band, so that they always agree.
 part proofs/sheet
 
-import system
 import ./font { Key }
 import ./instructions { has_struck }
 import ./palette { Palette, is_typable }
@@ -87,9 +86,6 @@ pub spec fn can_be_typed(text: [u8], lines: Int, columns: Int, keys: [Key]) -> B
   follow(text).size == lines
     and every at, line in follow(text) { line.can_be_typed(at + 1, columns, keys) }
 }
-
-// Where the preview's file goes, a piece at a time.
-pub trait Sink { add(edit self, bytes: [u8]) fails system.FsError }
 
 // The bands of a portrait and its caption so far.
 pub type Sheet {

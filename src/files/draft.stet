@@ -2,7 +2,7 @@
 import io
 import system { Disk, FsError }
 import ../options { Options }
-import ../sheet { Sink }
+import ../plan { Sink }
 import ./location { Place }
 import ./overwrite
 
