@@ -19,7 +19,8 @@ pub type Lines = Int where 1 <= it <= png.max_side / patch.height
 
 pub data Grid { columns: Columns, lines: Lines }
 
-// The limit on a fitted portrait, whose preview then takes 240 MB.
+// The limit on a fitted portrait, whose preview then takes 240 MB. The claims spell out the owner's
+// 1,000,000 (rule 10) in place of naming this, so that a slip here can't change them too.
 pub const most_characters = 1_000_000
 
 // What the portrait would have been. No smaller one is refused.

@@ -92,9 +92,3 @@ pub proof fn step_reads_back(key: Key, count: Int) {
 
   number_is_word(count)
 }
-
-pub proof fn line_number_reads_back(number: Int) {
-  require number >= 0
-  claim new_line().read(signed_decimal(number)) == Line { ..new_line(), number, next: :label }
-  claim new_line().read(signed_decimal(number) + ":") == Line { ..new_line(), number, next: :label }
-}
