@@ -65,6 +65,27 @@ fn success(size: Str, lines: Str, warnings: Str = "") -> CommandResult {
   CommandResult { stdout, stderr: warnings }
 }
 
+// Repeats a run, pausing it to `interfere` before its first file operation, then before its second,
+// and so on, for as long as `check` returns true. That's given the results of both, and the second
+// is none if the run ended before its pause. Returns the number of runs.
+fn before_each_file_operation<A, B>(
+  set_up: fn(),
+  run: concurrent fn() -> A,
+  interfere: concurrent fn() -> B,
+  check: fn(A, B?) -> Bool,
+) -> Int {
+  var operation = 1
+  loop {
+    set_up()
+    (outcome, seen) = sim.pause_at_file_operation(operation, 1m, run, _ => interfere())
+    if not check(outcome, seen) { return operation }
+    operation += 1
+  }
+}
+
+// Changes the machine's files as another program would.
+fn on_machine(change: concurrent fn()) { scenarios.main_host().run_function(change) }
+
 test "a picture becomes instructions and a preview" with scenarios {
   with_tool(() => {
     outcome = run_command("halves.pgm --keys M --columns 4")
@@ -111,7 +132,7 @@ fn start_over(picture: Str) {
 
 // Rewrites the picture in place, and may put its time back, as `cp -p` can.
 fn rewrite(picture: Str, keeps_time: Bool) {
-  scenarios.main_host().run_function(() => {
+  on_machine(() => {
     file = io.open_to_write("changing.pgm", durable: false)
     modified = file.stat().modified
     file.resize(0)
@@ -156,27 +177,23 @@ test "a picture that's rewritten at any point gives one picture's portrait, or i
     expect new_outcome.printed.exit_code == exit_code and new_outcome != old_outcome
     expect (new_outcome.preview == old_preview) == (exit_code != 0)
 
-    // Rewrites the picture before each file operation in turn.
-    var is_too_late = false, dropped_a_preview = false, operation = 1
-    loop {
-      start_over(before)
-      (outcome, files_then) = sim.pause_at_file_operation(
-        operation,
-        1m,
-        type_changing_picture,
-        _ => {
-          rewrite(after, keeps_time)
-          file_names()
-        },
-      )
-
-      files = files_then else break
-      is_writing_preview = files != old_outcome.files
-      if outcome != new_outcome { is_too_late = true }
-      expect outcome == if is_too_late { old_outcome } else { new_outcome }
-      if is_writing_preview and not is_too_late { dropped_a_preview = true }
-      operation += 1
-    }
+    var is_too_late = false, dropped_a_preview = false
+    _ = before_each_file_operation(
+      set_up: () => start_over(before),
+      run: type_changing_picture,
+      interfere: () => {
+        rewrite(after, keeps_time)
+        file_names()
+      },
+      check: (outcome, files_then) => {
+        files = files_then else return false
+        is_writing_preview = files != old_outcome.files
+        if outcome != new_outcome { is_too_late = true }
+        expect outcome == if is_too_late { old_outcome } else { new_outcome }
+        if is_writing_preview and not is_too_late { dropped_a_preview = true }
+        true
+      },
+    )
 
     // The old picture stands only once its last row has been read.
     expect is_too_late and dropped_a_preview == (width == 6)
@@ -499,43 +516,27 @@ test "the picture is never overwritten" with scenarios {
   })
 }
 
-// Links preview.png to the picture, just before one of the run's file operations. Returns false if
-// the run has fewer.
-fn run_with_late_link(picture: Path, operation: Int) -> Bool {
-  scenarios.main_host().run_function(() => io.remove("preview.png"))
-  (_, linked) = sim.pause_at_file_operation(
-    operation,
-    1m,
-    () => run_command("{picture} --keys M --columns 1"),
-    _ => scenarios.main_host().run_function(() => {
-      io.remove("preview.png", durable: false)
-      file_details.make_symlink(picture, "preview.png")
-    }),
-  )
-
-  linked is not none
-}
-
-test "nor is it through a link that's made while the picture is being read" with scenarios {
-  with_tool(() => {
-    expect run_with_late_link("raw.pgm", 10)
-    expect read_file_bytes("raw.pgm") == raw.bytes
-  })
-}
-
-test "nor through one that's made at any other point" with scenarios {
+test "the picture isn't overwritten through a link that's made at any point in the run"
+    with scenarios {
   set_time_limit(120s)
   is_raw = each(true, false)
   picture: Path = if is_raw { "raw.pgm" } else { "tall.pgm" }
   with_tool(() => {
     contents = read_file_bytes("{picture}")
-    var operation = 1
-    while run_with_late_link(picture, operation) {
-      expect read_file_bytes("{picture}") == contents
-      operation += 1
-    }
+    runs = before_each_file_operation(
+      set_up: () => on_machine(() => io.remove("preview.png")),
+      run: () => run_command("{picture} --keys M --columns 1"),
+      interfere: () => on_machine(() => {
+        io.remove("preview.png", durable: false)
+        file_details.make_symlink(picture, "preview.png")
+      }),
+      check: (_, linked) => {
+        expect read_file_bytes("{picture}") == contents
+        linked is not none
+      },
+    )
 
-    expect operation > 10
+    expect runs > 10
   })
 }
 
@@ -586,7 +587,7 @@ test "a file is replaced just if it's empty or begins as a PNG does" (rest: List
 test "a file that can be written but not read is left alone" with scenarios {
   with_tool(() => {
     scenarios.write_file("mine", each(old_preview, copy pet.bytes))
-    scenarios.main_host().run_function(() => file_details.chmod("mine", 0o200))
+    on_machine(() => file_details.chmod("mine", 0o200))
     before = all_files()
     stderr = "petportrait: can't save the preview: \"mine\": access is denied\n"
     expect run_command("raw.pgm --keys M -p mine") == CommandResult { exit_code: 3, stderr }
@@ -597,7 +598,7 @@ test "a file that can be written but not read is left alone" with scenarios {
 test "a preview can be saved in a folder that can't be listed" with scenarios {
   with_tool(() => {
     scenarios.write_file("drop/old.png", old_preview)
-    scenarios.main_host().run_function(() => file_details.chmod("drop", 0o300))
+    on_machine(() => file_details.chmod("drop", 0o300))
     name = each("drop/old.png", "drop/new.png")
     expect run_command("raw.pgm -k M --columns 1 -p {name}")
       == run_command("raw.pgm -k M --columns 1")
@@ -616,76 +617,40 @@ test "a file that's put there while the portrait is being worked out is left alo
     scenarios.write_file("preview.png", "my notes")
     expected = all_files()
 
-    // Puts it there before each file operation in turn, until the whole preview is on the disk.
-    var operation = 1
-    loop {
-      scenarios.main_host().run_function(() => io.remove("preview.png"))
-      if had_preview { scenarios.write_file("preview.png", old_preview) }
-      (outcome, was_written) = sim.pause_at_file_operation(
-        operation,
-        1m,
-        () => run_command(command),
-        _ => {
-          scenarios.write_file("preview.png", "my notes")
-          all_files().any((_, contents) => contents == preview)
-        },
-      )
-
-      expect outcome == refusal(not_a_png("preview.png"))
-      expect all_files() == expected
-      if was_written == true { break }
-      operation += 1
-    }
-  })
-}
-
-test "a note is left alone if the link that led to it is removed during the save" with scenarios {
-  with_tool(() => {
-    var operation = 1
-    loop {
-      scenarios.write_file("real.png", "")
-      scenarios.main_host().run_function(() => file_details.make_symlink("real.png", "link.png"))
-      names = file_names()
-      (outcome, was_saving) = sim.pause_at_file_operation(
-        operation,
-        1m,
-        () => run_command("raw.pgm --keys M --columns 1 -p link.png"),
-        _ => {
-          is_saving = file_names() != names
-          if is_saving {
-            scenarios.write_file("real.png", "my notes")
-            scenarios.main_host().run_function(() => io.remove("link.png", durable: false))
-          }
-
-          is_saving
-        },
-      )
-
-      if was_saving else panic("the save never began") {
-        expect outcome == refusal(not_a_png("link.png"))
-        expect read_file("real.png") == "my notes"
-        break
-      }
-
-      scenarios.main_host().run_function(() => io.remove("link.png"))
-      operation += 1
-    }
+    // This goes on until the whole preview is on the disk.
+    _ = before_each_file_operation(
+      set_up: () => {
+        on_machine(() => io.remove("preview.png"))
+        if had_preview { scenarios.write_file("preview.png", old_preview) }
+      },
+      run: () => run_command(command),
+      interfere: () => {
+        scenarios.write_file("preview.png", "my notes")
+        all_files().any((_, contents) => contents == preview)
+      },
+      check: (outcome, was_written) => {
+        expect outcome == refusal(not_a_png("preview.png"))
+        expect all_files() == expected
+        was_written != true
+      },
+    )
   })
 }
 
 // The ways that the preview's name can lead to home/real.png. Each goes through `link`, which could
-// lead to away/real.png instead.
-table Route   | preview: Str        | link: Path | elsewhere: Path {
-  file_link   | "link.png"          | "link.png" | "away/real.png"
-  chain       | "far.png"           | "link.png" | "away/real.png"
-  folder_link | "shortcut/real.png" | "shortcut" | "away"
-  both        | "mixed.png"         | "shortcut" | "away"
+// lead to away/real.png instead. Only raw.pgm is read in parts.
+table Route   | preview: Str        | link: Path      | elsewhere: Path    | picture: Str {
+  file_link   | "link.png"          | "link.png"      | "away/real.png"    | "dot.pgm"
+  link_beside | "home/near.png"     | "home/near.png" | "../away/real.png" | "raw.pgm"
+  chain       | "far.png"           | "link.png"      | "away/real.png"    | "dot.pgm"
+  folder_link | "shortcut/real.png" | "shortcut"      | "away"             | "dot.pgm"
+  both        | "mixed.png"         | "shortcut"      | "away"             | "dot.pgm"
 }
 
 type Detour = link_removed | link_changed | folder_moved
 
 fn lay_routes() {
-  scenarios.main_host().run_function(() => {
+  on_machine(() => {
     for name in ["home", "away", "moved", "link.png", "far.png", "shortcut", "mixed.png"] {
       io.remove_tree("./{name}", durable: false)
     }
@@ -694,6 +659,7 @@ fn lay_routes() {
     io.make_folders("away", durable: false)
     io.save("home/real.png", "", durable: false)
     file_details.make_symlink("home/real.png", "link.png")
+    file_details.make_symlink("real.png", "home/near.png")
     file_details.make_symlink("link.png", "far.png")
     file_details.make_symlink("home", "shortcut")
     file_details.make_symlink("shortcut/real.png", "mixed.png")
@@ -701,7 +667,7 @@ fn lay_routes() {
 }
 
 fn Detour.make(self, route: Route) {
-  scenarios.main_host().run_function(() => match self {
+  on_machine(() => match self {
     :link_removed => io.remove(route.link, durable: false)
     :link_changed => {
       io.remove(route.link, durable: false)
@@ -716,40 +682,40 @@ test "the file that's really replaced passes the checks, whatever becomes of the
   set_time_limit(120s)
   (route, detour, has_note) = (each(Route.all), each(Detour.all), each(true, false))
   real = if detour is :folder_moved { "moved/real.png" } else { "home/real.png" }
-  command = "dot.pgm --keys M --columns 1 -p"
+  command = "{route.picture} --keys M --columns 1 -p"
   with_tool(() => {
     scenarios.write_file("dot.pgm", "P2 1 1 1 0")
-    success = run_command("{command} whole.png")
+    saved = run_command("{command} whole.png")
     preview = read_file_bytes("whole.png")
 
-    // Makes the detour before each file operation in turn, until the whole preview is on the disk.
-    var operation = 1
-    loop {
-      lay_routes()
-      names = file_names()
-      (outcome, seen) = sim.pause_at_file_operation(
-        operation,
-        1m,
-        () => run_command("{command} {route.preview}"),
-        _ => {
-          draft = all_files().filter((name, _) => not names.has(name)).values().first()
-          if has_note { scenarios.write_file("home/real.png", "my notes") }
-          detour.make(route)
-          draft
-        },
-      )
+    lay_routes()
+    names = file_names()
 
-      draft = seen else panic("the preview was never written")
-      if has_note { expect read_file(real) == "my notes" }
-      if draft is not none and has_note {
-        expect outcome == refusal(not_a_png(route.preview)) and file_names().size == names.size
-      } else if draft is not none {
-        expect outcome == success and read_file_bytes(real) == preview
-      }
+    // This goes on until the whole preview is on the disk.
+    _ = before_each_file_operation(
+      set_up: () => {
+        lay_routes()
+        expect file_names() == names
+      },
+      run: () => run_command("{command} {route.preview}"),
+      interfere: () => {
+        draft = all_files().filter((name, _) => not names.has(name)).values().first()
+        if has_note { scenarios.write_file("home/real.png", "my notes") }
+        detour.make(route)
+        draft
+      },
+      check: (outcome, seen) => {
+        draft = seen else panic("the preview was never written")
+        if has_note { expect read_file(real) == "my notes" }
+        if draft is not none and has_note {
+          expect outcome == refusal(not_a_png(route.preview)) and file_names().size == names.size
+        } else if draft is not none {
+          expect outcome == saved and read_file_bytes(real) == preview
+        }
 
-      if draft == preview { break }
-      operation += 1
-    }
+        draft != preview
+      },
+    )
   })
 }
 
@@ -758,20 +724,15 @@ test "an old preview that's removed at any point doesn't stop the run" with scen
   with_tool(() => {
     command = "raw.pgm --keys M --columns 1"
     expected = run_command(command)
-    var operation = 1
-    loop {
-      scenarios.write_file("preview.png", old_preview)
-      (outcome, removed) = sim.pause_at_file_operation(
-        operation,
-        1m,
-        () => run_command(command),
-        _ => scenarios.main_host().run_function(() => io.remove("preview.png", durable: false)),
-      )
-
-      expect outcome == expected
-      if removed is none { break }
-      operation += 1
-    }
+    _ = before_each_file_operation(
+      set_up: () => scenarios.write_file("preview.png", old_preview),
+      run: () => run_command(command),
+      interfere: () => on_machine(() => io.remove("preview.png", durable: false)),
+      check: (outcome, removed) => {
+        expect outcome == expected
+        removed is not none
+      },
+    )
   })
 }
 
