@@ -44,8 +44,8 @@ fn with_tool(scene: fn()) {
   scenarios.run(main, autostart: false, files: files, scene)
 }
 
-fn refusal(message: Str) -> CommandResult {
-  CommandResult { exit_code: 2, stderr: "petportrait: {message}\n" }
+fn refusal(message: Str, warnings: Str = "") -> CommandResult {
+  CommandResult { exit_code: 2, stderr: "{warnings}petportrait: {message}\n" }
 }
 
 fn success(size: Str, lines: Str, warnings: Str = "") -> CommandResult {
@@ -222,7 +222,7 @@ test "the owner's keys and paper are enough to type the preview" (
       "shades.pgm -p out.png --keys '{listed}é.' --without '.' --columns {columns} --lines {lines}"
     )
 
-    expect outcome.stderr == "petportrait: there's no letter shape for é, so it won't be used\n"
+    expect outcome.stderr == no_shape("é")
     typed = typist.follow(outcome.stdout)
     expect read_file_bytes("out.png") == plain.png(typed.paper)
     expect typed.pressed.all(key => key == ' ' or (listed.has(key) and key != '.'))
@@ -231,70 +231,63 @@ test "the owner's keys and paper are enough to type the preview" (
 }
 
 test "the usual keys, whose palette is built in" with scenarios {
-  with_tool(() => {
-    lines = """
-      Line 1
-        pass 1  col   1:  H  2×p  2×_  I  2×(  ,  :  .
-        pass 2  col   1:  2×@  2×K  P  2×;  .  '
+  lines = """
+    Line 1
+      pass 1  col   1:  H  2×p  2×_  I  2×(  ,  :  .
+      pass 2  col   1:  2×@  2×K  P  2×;  .  '
 
-      Line 2
-        pass 1  col   1:  2×'  "  T  ;  I  j  2×_  q  2×p
-        pass 2  col   1:  "  2×7  ␣  7  I  (  0  A  g  2×_
-      """
+    Line 2
+      pass 1  col   1:  2×'  "  T  ;  I  j  2×_  q  2×p
+      pass 2  col   1:  "  2×7  ␣  7  I  (  0  A  g  2×_
+    """
 
-    expect run_command("pet.pgm --columns 12") == success("12 columns wide and 2 lines tall", lines)
-  })
+  options = "--columns 12"
+  expect_portrait(pet, options, "12 columns wide and 2 lines tall", lines)
 }
 
 test "the keys of every --without are left out" with scenarios {
-  with_tool(() => {
-    lines = """
-      Line 1
-        pass 1  col   1:  2×M  Z  2×_  I  2×;  ,  :
-        pass 2  col   1:  $  2×p  R  V  ,  (  !  '
+  lines = """
+    Line 1
+      pass 1  col   1:  2×M  Z  2×_  I  2×;  ,  :
+      pass 2  col   1:  $  2×p  R  V  ,  (  !  '
 
-      Line 2
-        pass 1  col   1:  3×'  T  7  2×l  5×_
-        pass 2  col   1:  "  2×7  ␣  ,  I  (  0  A  q  2×p
-      """
+    Line 2
+      pass 1  col   1:  3×'  T  7  2×l  5×_
+      pass 2  col   1:  "  2×7  ␣  ,  I  (  0  A  q  2×p
+    """
 
-    expect run_command("pet.pgm --columns 12 --without K --without Q --without @")
-      == success("12 columns wide and 2 lines tall", lines)
-  })
+  options = "--columns 12 --without K --without Q --without @"
+  expect_portrait(pet, options, "12 columns wide and 2 lines tall", lines)
 }
 
 test "the keys of every --keys are used" with scenarios {
-  with_tool(() => {
-    lines = """
-      Line 1
-        pass 1  col   1:  6×M  4×.
-        pass 2  col   1:  2×M  2×.  2×␣  3×.
+  lines = """
+    Line 1
+      pass 1  col   1:  6×M  4×.
+      pass 2  col   1:  2×M  2×.  2×␣  3×.
 
-      Line 2
-        pass 1  col   1:  ␣  3×.  8×M
-        pass 2  col   1:  2×␣  2×.  4×␣  4×.
-      """
+    Line 2
+      pass 1  col   1:  ␣  3×.  8×M
+      pass 2  col   1:  2×␣  2×.  4×␣  4×.
+    """
 
-    expect run_command("pet.pgm --columns 12 --keys M --keys .")
-      == success("12 columns wide and 2 lines tall", lines)
-  })
+  options = "--columns 12 --keys M --keys ."
+  expect_portrait(pet, options, "12 columns wide and 2 lines tall", lines)
 }
 
 test "a key that's listed and broken is left out, whichever comes first" with scenarios {
-  with_tool(() => {
-    lines = """
-      Line 1
-        pass 1  col   1:  2×o  .  4×o  3×.
-        pass 2  col   1:  3×W  o  .  2×␣  2×.
+  lines = """
+    Line 1
+      pass 1  col   1:  2×o  .  4×o  3×.
+      pass 2  col   1:  3×W  o  .  2×␣  2×.
 
-      Line 2
-        pass 1  col   1:  ␣  2×.  9×o
-        pass 2  col   1:  2×␣  .  4×␣  .  2×o  2×.
-      """
+    Line 2
+      pass 1  col   1:  ␣  2×.  9×o
+      pass 2  col   1:  2×␣  .  4×␣  .  2×o  2×.
+    """
 
-    expect run_command("pet.pgm --columns 12 --without M -k Mo --without : --keys .:W")
-      == success("12 columns wide and 2 lines tall", lines)
-  })
+  options = "--columns 12 --without M -k Mo --without : --keys .:W"
+  expect_portrait(pet, options, "12 columns wide and 2 lines tall", lines)
 }
 
 test "an = after -k is one of the keys" with scenarios {
@@ -323,25 +316,23 @@ test "an = after -k is one of the keys" with scenarios {
 }
 
 test "an empty list adds nothing and undoes nothing" with scenarios {
-  with_tool(() => {
-    lines = """
-      Line 1
-        pass 1  col   1:  5×o  5×.
-        pass 2  col   1:  2×o  3×␣  3×.
+  lines = """
+    Line 1
+      pass 1  col   1:  5×o  5×.
+      pass 2  col   1:  2×o  3×␣  3×.
 
-      Line 2
-        pass 1  col   1:  ␣  5×.  6×o
-        pass 2  col   1:  4×␣  2×.  3×␣  3×.
-      """
+    Line 2
+      pass 1  col   1:  ␣  5×.  6×o
+      pass 2  col   1:  4×␣  2×.  3×␣  3×.
+    """
 
-    lists = each(
-      "--keys Mo. --keys '' --without M --without ''",
-      "--keys '' --without M --without '' --keys '' -k Mo.",
-    )
+  lists = each(
+    "--keys Mo. --keys '' --without M --without ''",
+    "--keys '' --without M --without '' --keys '' -k Mo.",
+  )
 
-    expect run_command("pet.pgm --columns 12 {lists}")
-      == success("12 columns wide and 2 lines tall", lines)
-  })
+  options = "--columns 12 {lists}"
+  expect_portrait(pet, options, "12 columns wide and 2 lines tall", lines)
 }
 
 test "a run is refused if its lists leave only the space bar" with scenarios {
@@ -353,22 +344,19 @@ test "a run is refused if its lists leave only the space bar" with scenarios {
 }
 
 test "a key with no shape gets one warning, wherever it's listed" with scenarios {
-  with_tool(() => {
-    lines = """
-      Line 1
-        pass 1  col   1:  5×x  4×-
-        pass 2  col   1:  2×x  3×␣  -
+  lines = """
+    Line 1
+      pass 1  col   1:  5×x  4×-
+      pass 2  col   1:  2×x  3×␣  -
 
-      Line 2
-        pass 1  col   1:  7×-  5×x
-        pass 2  col   1:  4×␣  3×-
-      """
+    Line 2
+      pass 1  col   1:  7×-  5×x
+      pass 2  col   1:  4×␣  3×-
+    """
 
-    lists = each("--keys ½x --keys -", "--keys ½x½ --keys ½ --keys -½")
-    warning = "petportrait: there's no letter shape for ½, so it won't be used\n"
-    expect run_command("pet.pgm --columns 12 {lists}")
-      == success("12 columns wide and 2 lines tall", lines, warning)
-  })
+  lists = each("--keys ½x --keys -", "--keys ½x½ --keys ½ --keys -½")
+  options = "--columns 12 {lists}"
+  expect_portrait(pet, options, "12 columns wide and 2 lines tall", lines, no_shape("½"))
 }
 
 test "a letter with a combining accent is one key" with scenarios {
@@ -439,7 +427,7 @@ test "all that's said about the keys counts, however it's split and ordered" (
 
   with_tool(() => {
     outcome = run_command(words.join(" "))
-    expect outcome.stderr.count("no letter shape for ½,") == Int(is_listed('½', lists))
+    expect outcome.stderr.count(no_shape("½")) == Int(is_listed('½', lists))
     expect outcome.exit_code == if working.is_empty() { 2 } else { 0 }
     if outcome.exit_code == 0 {
       pressed = typist.follow(outcome.stdout).pressed
@@ -545,9 +533,9 @@ fn all_files() -> Map<Text, List<u8>> { scenarios.main_host().edit_disk(disk => 
 fn not_a_png(name: Str) -> Text { "the preview would overwrite \"{name}\", which isn't a PNG" }
 
 // The run has to leave every file as it was, and make no new one.
-fn expect_refusal(arguments: Str, message: Str) {
+fn expect_refusal(arguments: Str, message: Str, warnings: Str = "") {
   before = all_files()
-  expect run_command(arguments) == refusal(message)
+  expect run_command(arguments) == refusal(message, warnings)
   expect all_files() == before
 }
 
@@ -754,22 +742,18 @@ test "a picture whose extra pixels look like a comment is refused" with scenario
 }
 
 test "a binary picture may have a comment after its P5, and end in a line break" with scenarios {
-  with_tool(() => {
-    lines = """
-      Line 1
-        pass 1  col   1:  2×H  p  C  1  .
-        pass 2  col   1:  2×@  F  ,  ␣  '
+  lines = """
+    Line 1
+      pass 1  col   1:  2×H  p  C  1  .
+      pass 2  col   1:  2×@  F  ,  ␣  '
 
-      Line 2
-        pass 1  col   1:  2×H  p  C  1  .
-        pass 2  col   1:  2×@  F  ,  ␣  '
-      """
+    Line 2
+      pass 1  col   1:  2×H  p  C  1  .
+      pass 2  col   1:  2×@  F  ,  ␣  '
+    """
 
-    scenarios.write_file("pet.pgm", "P5# a pet\n2 1 255\nAz\r\n")
-    outcome = run_command("pet.pgm --columns 8")
-    expect outcome == success("8 columns wide and 2 lines tall", lines)
-    expect read_file_bytes("preview.png") == plain.png(typist.follow(outcome.stdout).paper)
-  })
+  picture = "P5# a pet\n2 1 255\nAz\r\n"
+  expect_portrait(picture, "--columns 8", "8 columns wide and 2 lines tall", lines)
 }
 
 test "no instructions are printed if the preview can't be saved" with scenarios {
@@ -866,11 +850,11 @@ const stripes = """
 
 const gray = "P2\n# a pet\n20 20\n9\n" + ("2 ".repeat(19) + "2\n").repeat(20)
 
-fn expect_portrait(picture: Str, options: Str, size: Str, lines: Str) {
+fn expect_portrait(picture: Str, options: Str, size: Str, lines: Str, warnings: Str = "") {
   with_tool(() => {
     scenarios.write_file("pet.pgm", picture)
     outcome = run_command("pet.pgm {options}")
-    expect outcome == success(size, lines)
+    expect outcome == success(size, lines, warnings)
     expect read_file_bytes("preview.png") == plain.png(typist.follow(outcome.stdout).paper)
   })
 }
@@ -1474,13 +1458,6 @@ fn no_shape(key: Str) -> Text {
   "petportrait: there's no letter shape for {key}, so it won't be used\n"
 }
 
-fn expect_with_spot(options: Str, expected: CommandResult) {
-  with_tool(() => {
-    scenarios.write_file("pet.pgm", spot)
-    expect run_command("pet.pgm --columns 8 {options}") == expected
-  })
-}
-
 test "a letter and its marks are one key, even if no single character spells them" with scenarios {
   lines = """
     Line 1
@@ -1500,8 +1477,8 @@ test "a letter and its marks are one key, even if no single character spells the
       pass 2  nothing
     """
 
-  expected = success("8 columns wide and 4 lines tall", lines, no_shape("g\u{303}"))
-  expect_with_spot("--keys Mog\u{303}", expected)
+  options = "--columns 8 --keys Mog\u{303}"
+  expect_portrait(spot, options, "8 columns wide and 4 lines tall", lines, no_shape("g\u{303}"))
 }
 
 test "such a key takes nothing away in --without" with scenarios {
@@ -1529,15 +1506,19 @@ test "such a key takes nothing away in --without" with scenarios {
       pass 2  col   1:  2×␣  d  o  g
     """
 
-  expected = success("8 columns wide and 6 lines tall", lines)
-  expect_with_spot("--without g\u{303} --caption dog", expected)
+  options = "--columns 8 --without g\u{303} --caption dog"
+  expect_portrait(spot, options, "8 columns wide and 6 lines tall", lines)
 }
 
 test "nor does it give a caption its plain letter" with scenarios {
-  missing =
-    refusal("--caption needs the g key, which is missing or broken (see --keys and --without)")
-  expected = CommandResult { ..missing, stderr: no_shape("g\u{303}") + missing.stderr }
-  expect_with_spot("--keys Mdog\u{303} --caption dog", expected)
+  with_tool(() => {
+    scenarios.write_file("pet.pgm", spot)
+    expect_refusal(
+      "pet.pgm --columns 8 --keys Mdog\u{303} --caption dog",
+      "--caption needs the g key, which is missing or broken (see --keys and --without)",
+      no_shape("g\u{303}"),
+    )
+  })
 }
 
 test "the plain letter counts if it's listed too, and a mark doesn't join another list"
@@ -1561,15 +1542,19 @@ test "the plain letter counts if it's listed too, and a mark doesn't join anothe
     """
 
   warnings = no_shape("g\u{303}") + no_shape("\u{303}")
-  expected = success("8 columns wide and 4 lines tall", lines, warnings)
-  expect_with_spot("--keys g\u{303}gM --keys \u{303}. --without M\u{304}\u{323}", expected)
+  options = "--columns 8 --keys g\u{303}gM --keys \u{303}. --without M\u{304}\u{323}"
+  expect_portrait(spot, options, "8 columns wide and 4 lines tall", lines, warnings)
 }
 
 test "a list of only such keys leaves none" with scenarios {
-  none_left = refusal("there are no keys left to type with")
-  warnings = no_shape("x\u{304}") + no_shape("1\u{fe0f}\u{20e3}")
-  expected = CommandResult { ..none_left, stderr: warnings + none_left.stderr }
-  expect_with_spot("--keys 'x\u{304} 1\u{fe0f}\u{20e3}'", expected)
+  with_tool(() => {
+    scenarios.write_file("pet.pgm", spot)
+    expect_refusal(
+      "pet.pgm --columns 8 --keys 'x\u{304} 1\u{fe0f}\u{20e3}'",
+      "there are no keys left to type with",
+      no_shape("x\u{304}") + no_shape("1\u{fe0f}\u{20e3}"),
+    )
+  })
 }
 
 test "a picture may have 16 bits, and --gamma may darken it" with scenarios {
