@@ -1,7 +1,7 @@
 // These tests run the real main on a simulated machine.
 import file_details
 import sim
-import server/scenarios { CommandResult, read_file, read_file_bytes, run_command, start_command }
+import server/scenarios { CommandResult, read_file_bytes, run_command }
 import ./pgm
 import ./picture { Picture }
 import ./plain
@@ -9,13 +9,13 @@ import ./shapes { Shape }
 import ./typist
 
 // Black on the left and white on the right, in the shape of four columns and one line.
-const halves = "P2 12 5 1\n" + "0 0 0 0 0 0 1 1 1 1 1 1\n".repeat(5)
+pub const halves = "P2 12 5 1\n" + "0 0 0 0 0 0 1 1 1 1 1 1\n".repeat(5)
 
 const shades = "P2 4 4 9  0 1 2 3  4 5 6 7  8 9 0 5  9 2 7 0"
 
 const tall = "P2 2 8 9  0 1  2 3  4 5  6 7  8 9  0 5  9 2  7 0"
 
-const raw = "P5 2 8 255\n!~Aa0z+MMz.q!!~~"
+pub const raw = "P5 2 8 255\n!~Aa0z+MMz.q!!~~"
 
 pub const pet = """
   P2 12 3 9
@@ -24,7 +24,7 @@ pub const pet = """
   9 8 7 6 5 4 3 2 1 0 0 0
   """
 
-const png_start: List<u8> = [137, 80, 78, 71, 13, 10, 26, 10]
+pub const png_start: List<u8> = [137, 80, 78, 71, 13, 10, 26, 10]
 
 pub const old_preview = concat([png_start, "the old preview"])
 
@@ -64,7 +64,7 @@ pub fn success(size: Str, lines: Str, warnings: Str = "") -> CommandResult {
 // Repeats a run, pausing it to `interfere` before its first file operation, then before its second,
 // and so on, for as long as `check` returns true. That's given the results of both, and the second
 // is none if the run ended before its pause. Returns the number of runs.
-fn before_each_file_operation<A, B>(
+pub fn before_each_file_operation<A, B>(
   set_up: fn(),
   run: concurrent fn() -> A,
   interfere: concurrent fn() -> B,
@@ -80,7 +80,7 @@ fn before_each_file_operation<A, B>(
 }
 
 // Changes the machine's files as another program would.
-fn on_machine(change: concurrent fn()) { scenarios.main_host().run_function(change) }
+pub fn on_machine(change: concurrent fn()) { scenarios.main_host().run_function(change) }
 
 test "a picture becomes instructions and a preview" with scenarios {
   with_tool(() => {
@@ -196,14 +196,6 @@ test "a picture that's rewritten at any point gives one picture's portrait, or i
   })
 }
 
-test "whatever fails, the preview is the old one or the whole new one" with scenarios {
-  set_time_limit(120s)
-  with_tool(() => {
-    scenarios.write_file("preview.png", old_preview)
-    scenarios.check_all_or_nothing("raw.pgm --keys M --columns 2")
-  })
-}
-
 type Side = Int where 1 <= it <= 6
 
 test "the owner's keys and paper are enough to type the preview" (
@@ -277,238 +269,15 @@ test "bad input is refused, and leaves no preview" with scenarios {
   })
 }
 
-test "the picture is never overwritten" with scenarios {
-  with_tool(() => {
-    expect run_command("halves.pgm --preview ./halves.pgm")
-      == refusal("the preview would overwrite the picture")
-    expect read_file("halves.pgm") == halves
-
-    expect run_command("raw.pgm --preview ./raw.pgm")
-      == refusal("the preview would overwrite the picture")
-    expect read_file("raw.pgm") == raw
-  })
-}
-
-test "the picture isn't overwritten through a link that's made at any point in the run"
-    with scenarios {
-  set_time_limit(120s)
-  is_raw = each(true, false)
-  picture: Path = if is_raw { "raw.pgm" } else { "tall.pgm" }
-  with_tool(() => {
-    contents = read_file_bytes("{picture}")
-    runs = before_each_file_operation(
-      set_up: () => on_machine(() => io.remove("preview.png")),
-      run: () => run_command("{picture} --keys M --columns 1"),
-      interfere: () => on_machine(() => {
-        io.remove("preview.png", durable: false)
-        file_details.make_symlink(picture, "preview.png")
-      }),
-      check: (_, linked) => {
-        expect read_file_bytes("{picture}") == contents
-        linked is not none
-      },
-    )
-
-    expect runs > 10
-  })
-}
-
 pub fn all_files() -> Map<Text, List<u8>> {
   scenarios.main_host().edit_disk(disk => copy disk.files)
 }
-
-fn not_a_png(name: Str) -> Text { "the preview would overwrite \"{name}\", which isn't a PNG" }
 
 // The run has to leave every file as it was, and make no new one.
 pub fn expect_refusal(arguments: Str, message: Str, warnings: Str = "") {
   before = all_files()
   expect run_command(arguments) == refusal(message, warnings)
   expect all_files() == before
-}
-
-test "a picture isn't overwritten by a run that doesn't read it by its name" with scenarios {
-  with_tool(() => {
-    expect_refusal("--sample --columns 8 -p pet.pgm", not_a_png("pet.pgm"))
-  })
-}
-
-test "a file isn't taken for a PNG because of its name" with scenarios {
-  with_tool(() => {
-    scenarios.write_file("preview.png", "Line 12 is where I stopped.\n")
-    expect_refusal("--sample --columns 8", not_a_png("preview.png"))
-  })
-}
-
-test "a file is replaced just if it's empty or begins as a PNG does" (rest: List<u8>)
-    with scenarios {
-  set_time_limit(120s)
-  source = each("raw.pgm", "tall.pgm")
-  with_tool(() => {
-    command = "{source} --keys M --columns 1"
-    expected = run_command(command)
-    for size in 0..=png_start.size {
-      contents = concat([png_start[..size], rest])
-      scenarios.write_file("mine", contents)
-      if contents.is_empty() or contents.starts_with(png_start) {
-        expect run_command("{command} -p mine") == expected
-        expect read_file_bytes("mine") == read_file_bytes("preview.png")
-      } else {
-        expect_refusal("{command} -p mine", not_a_png("mine"))
-      }
-    }
-  })
-}
-
-test "a file that can be written but not read is left alone" with scenarios {
-  with_tool(() => {
-    scenarios.write_file("mine", each(old_preview, copy pet.bytes))
-    on_machine(() => file_details.chmod("mine", 0o200))
-    before = all_files()
-    stderr = "petportrait: can't save the preview: \"mine\": access is denied\n"
-    expect run_command("raw.pgm --keys M -p mine") == CommandResult { exit_code: 3, stderr }
-    expect all_files() == before
-  })
-}
-
-test "a preview can be saved in a folder that can't be listed" with scenarios {
-  with_tool(() => {
-    scenarios.write_file("drop/old.png", old_preview)
-    on_machine(() => file_details.chmod("drop", 0o300))
-    name = each("drop/old.png", "drop/new.png")
-    expect run_command("raw.pgm -k M --columns 1 -p {name}")
-      == run_command("raw.pgm -k M --columns 1")
-    expect read_file_bytes(name) == read_file_bytes("preview.png")
-  })
-}
-
-test "a file that's put there while the portrait is being worked out is left alone" with scenarios {
-  set_time_limit(120s)
-  source = each("raw.pgm", "tall.pgm")
-  had_preview = each(false, true)
-  with_tool(() => {
-    command = "{source} --keys M --columns 1"
-    expect run_command(command).exit_code == 0
-    preview = read_file_bytes("preview.png")
-    scenarios.write_file("preview.png", "my notes")
-    expected = all_files()
-
-    // This goes on until the whole preview is on the disk.
-    _ = before_each_file_operation(
-      set_up: () => {
-        on_machine(() => io.remove("preview.png"))
-        if had_preview { scenarios.write_file("preview.png", old_preview) }
-      },
-      run: () => run_command(command),
-      interfere: () => {
-        scenarios.write_file("preview.png", "my notes")
-        all_files().any((_, contents) => contents == preview)
-      },
-      check: (outcome, was_written) => {
-        expect outcome == refusal(not_a_png("preview.png"))
-        expect all_files() == expected
-        was_written != true
-      },
-    )
-  })
-}
-
-// The ways that the preview's name can lead to home/real.png. Each goes through `link`, which could
-// lead to away/real.png instead. Only raw.pgm is read in parts.
-table Route   | preview: Str        | link: Path      | elsewhere: Path    | picture: Str {
-  file_link   | "link.png"          | "link.png"      | "away/real.png"    | "dot.pgm"
-  link_beside | "home/near.png"     | "home/near.png" | "../away/real.png" | "raw.pgm"
-  chain       | "far.png"           | "link.png"      | "away/real.png"    | "dot.pgm"
-  folder_link | "shortcut/real.png" | "shortcut"      | "away"             | "dot.pgm"
-  both        | "mixed.png"         | "shortcut"      | "away"             | "dot.pgm"
-}
-
-type Detour = link_removed | link_changed | folder_moved
-
-fn lay_routes() {
-  on_machine(() => {
-    for name in ["home", "away", "moved", "link.png", "far.png", "shortcut", "mixed.png"] {
-      io.remove_tree("./{name}", durable: false)
-    }
-
-    io.make_folders("home", durable: false)
-    io.make_folders("away", durable: false)
-    io.save("home/real.png", "", durable: false)
-    file_details.make_symlink("home/real.png", "link.png")
-    file_details.make_symlink("real.png", "home/near.png")
-    file_details.make_symlink("link.png", "far.png")
-    file_details.make_symlink("home", "shortcut")
-    file_details.make_symlink("shortcut/real.png", "mixed.png")
-  })
-}
-
-fn Detour.make(self, route: Route) {
-  on_machine(() => match self {
-    :link_removed => io.remove(route.link, durable: false)
-    :link_changed => {
-      io.remove(route.link, durable: false)
-      file_details.make_symlink(route.elsewhere, route.link)
-    }
-    :folder_moved => io.rename("home", "moved", durable: false)
-  })
-}
-
-test "the file that's really replaced passes the checks, whatever becomes of the way to it"
-    with scenarios {
-  set_time_limit(120s)
-  (route, detour, has_note) = (each(Route.all), each(Detour.all), each(true, false))
-  real = if detour is :folder_moved { "moved/real.png" } else { "home/real.png" }
-  command = "{route.picture} --keys M --columns 1 -p"
-  with_tool(() => {
-    scenarios.write_file("dot.pgm", "P2 1 1 1 0")
-    saved = run_command("{command} whole.png")
-    preview = read_file_bytes("whole.png")
-
-    lay_routes()
-    names = file_names()
-
-    // This goes on until the whole preview is on the disk.
-    _ = before_each_file_operation(
-      set_up: () => {
-        lay_routes()
-        expect file_names() == names
-      },
-      run: () => run_command("{command} {route.preview}"),
-      interfere: () => {
-        draft = all_files().filter((name, _) => not names.has(name)).values().first()
-        if has_note { scenarios.write_file("home/real.png", "my notes") }
-        detour.make(route)
-        draft
-      },
-      check: (outcome, seen) => {
-        draft = seen else panic("the preview was never written")
-        if has_note { expect read_file(real) == "my notes" }
-        if draft is not none and has_note {
-          expect outcome == refusal(not_a_png(route.preview)) and file_names().size == names.size
-        } else if draft is not none {
-          expect outcome == saved and read_file_bytes(real) == preview
-        }
-
-        draft != preview
-      },
-    )
-  })
-}
-
-test "an old preview that's removed at any point doesn't stop the run" with scenarios {
-  set_time_limit(120s)
-  with_tool(() => {
-    command = "raw.pgm --keys M --columns 1"
-    expected = run_command(command)
-    _ = before_each_file_operation(
-      set_up: () => scenarios.write_file("preview.png", old_preview),
-      run: () => run_command(command),
-      interfere: () => on_machine(() => io.remove("preview.png", durable: false)),
-      check: (outcome, removed) => {
-        expect outcome == expected
-        removed is not none
-      },
-    )
-  })
 }
 
 test "a picture with no space after its P2 is refused" with scenarios {
@@ -543,22 +312,6 @@ test "a binary picture may have a comment after its P5, and end in a line break"
   expect_portrait(picture, "--columns 8", "8 columns wide and 2 lines tall", lines)
 }
 
-test "no instructions are printed if the preview can't be saved" with scenarios {
-  with_tool(() => {
-    preview = each("nowhere/out.png", "out.png/", ".")
-    outcome = run_command("halves.pgm --keys M --columns 4 --preview {preview}")
-    expect outcome.exit_code == 3 and outcome.stdout == ""
-  })
-}
-
-test "a reader that goes away ends the tool with 141" with scenarios {
-  with_tool(() => {
-    process = start_command("halves.pgm --keys M --columns 4")
-    process.close_output()
-    expect process.wait_for_exit(1m) == 141
-  })
-}
-
 pub fn expect_portrait(picture: Str, options: Str, size: Str, lines: Str, warnings: Str = "") {
   with_tool(() => {
     scenarios.write_file("pet.pgm", picture)
@@ -591,13 +344,6 @@ pub fn as_options(marked: [Shape]) -> Text {
     .join(" ")
 }
 
-test "and the preview replaces neither the picture nor a file that isn't a PNG" with scenarios {
-  with_tool(() => {
-    expect_refusal("raw.pgm --oval 0,0,2,5 -p raw.pgm", "the preview would overwrite the picture")
-    expect_refusal("raw.pgm --oval 0,0,2,5 -p pet.pgm", not_a_png("pet.pgm"))
-  })
-}
-
 pub const spot = """
   P2
   # a pet
@@ -615,14 +361,6 @@ pub const spot = """
   9 9 8 7 7 6 6 7 7 8 9 9
 
   """
-
-test "whatever fails, a captioned preview is the old one or the whole new one" with scenarios {
-  set_time_limit(120s)
-  with_tool(() => {
-    scenarios.write_file("preview.png", old_preview)
-    scenarios.check_all_or_nothing("raw.pgm --keys M --columns 1 --caption M")
-  })
-}
 
 const narrow = "P2\n# a pet\n3 5\n9\n9 5 9\n5 1 5\n2 0 2\n5 1 5\n9 7 9\n"
 
@@ -705,77 +443,7 @@ test "a tie goes to the earlier key, whichever is listed first" with scenarios {
   expect_portrait(picture, "--columns 3 --keys ')('", "3 columns wide and 1 line tall", lines)
 }
 
-test "a preview that goes to /dev/null makes no file" with scenarios {
-  lines = """
-    Line 1
-      pass 1  col   1:  2×M  2×/
-      pass 2  col   1:  M  ␣  .
-
-    Line 2
-      pass 1  col   1:  2×M  2×/
-      pass 2  col   1:  .  ␣  .
-
-    Line 3
-      pass 1  col   1:  M  2×/  .
-      pass 2  col   1:  ␣  /  ␣  .
-
-    Line 4
-      pass 1  col   1:  3×/  .
-      pass 2  col   1:  /  .
-
-    Line 5
-      pass 1  col   1:  2×/  .
-      pass 2  col   1:  .  ␣  .
-
-    Line 6
-      pass 1  col   1:  2×/  .  _
-      pass 2  col   1:  .  ␣  .
-
-    Line 7
-      pass 1  col   1:  /  .  /  M
-      pass 2  col   1:  ␣  .  ␣  .
-
-    Line 8
-      pass 1  col   1:  2×.  /  M
-      pass 2  col   1:  .
-
-    Line 9
-      pass 1  col   1:  .  2×/  M
-      pass 2  col   1:  2×.  _
-
-    Line 10
-      pass 1  col   1:  .  /  M  /
-      pass 2  col   1:  ␣  /  ␣  /
-    """
-
-  with_tool(() => {
-    scenarios.write_file("pet.pgm", "P5\n# a pet\n3 12\n255\n!8O(?V/F]6Md=TkD[rKbyRi&Yp-`w4g$;n+B")
-    before = all_files()
-    expect run_command("pet.pgm --columns 4 --keys M/._ -p /dev/null")
-      == success("4 columns wide and 10 lines tall", lines)
-    expect all_files() == before
-  })
-}
-
-const square = "P2 2 2 9\n0 3\n6 9\n"
-
-test "a plain picture isn't overwritten by another spelling of its name" with scenarios {
-  with_tool(() => {
-    scenarios.write_file("pet.pgm", square)
-    expect_refusal("pet.pgm --columns 4 -p ./pet.pgm", "the preview would overwrite the picture")
-  })
-}
-
-test "a preview's folder isn't made for it" with scenarios {
-  with_tool(() => {
-    scenarios.write_file("pet.pgm", square)
-    before = all_files()
-    stderr = "petportrait: can't save the preview: \"nowhere/out.png\": no such file or folder\n"
-    expect run_command("pet.pgm --columns 4 -p nowhere/out.png")
-      == CommandResult { exit_code: 3, stderr }
-    expect all_files() == before
-  })
-}
+pub const square = "P2 2 2 9\n0 3\n6 9\n"
 
 test "a plain picture whose last number may be cut short is refused" with scenarios {
   with_tool(() => {
