@@ -1,7 +1,6 @@
 // Whole runs that say which keys the machine has.
 import shlex
 import server/scenarios { read_file_bytes, run_command }
-import ../drawn
 import ../keyboard
 import ../main { expect_portrait, expect_refusal, no_shape, pet, refusal, spot, success, with_tool }
 import ../plain

@@ -2,7 +2,6 @@
 import random
 import server/scenarios { read_file_bytes, run_command }
 import ../drawn { Scene }
-import ../files/source
 import ../main {
   Form, Outcome, all_files, as_options, expect_portrait, expect_refusal, file_names, old_preview,
   with_tool,
