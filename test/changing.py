@@ -3,12 +3,14 @@
 import itertools
 import os
 import signal
-import subprocess
 import sys
 import time
 from pathlib import Path
+from subprocess import PIPE, Popen
 
-COMMAND = [os.environ["PROGRAM"], "pet.pgm", "--columns", "20"]
+from helpers import PROGRAM, portrait
+
+ARGUMENTS = ["pet.pgm", "--columns", "20"]
 pet = Path("pet.pgm")
 
 if not Path("/proc/self/io").exists():
@@ -27,7 +29,7 @@ def has_ended(job):
 def run_with_change(before, change):
     for _ in range(200):
         pet.write_bytes(before)
-        job = subprocess.Popen(COMMAND, stdout=subprocess.PIPE, stderr=subprocess.PIPE)
+        job = Popen([PROGRAM, *ARGUMENTS], stdout=PIPE, stderr=PIPE)
         try:
             while not has_ended(job) and bytes_read(job) < len(before) // 20:
                 pass
@@ -48,10 +50,9 @@ def run_with_change(before, change):
 
 def check(before, after, change, name):
     pet.write_bytes(after)
-    expected = (0, subprocess.check_output(COMMAND), b"")
-    preview = Path("preview.png").read_bytes()
+    printed, preview = portrait(*ARGUMENTS)
     found = run_with_change(before, change)
-    assert found == expected, (name, found[0], found[2])
+    assert found == (0, printed, b""), (name, found[0], found[2])
     assert Path("preview.png").read_bytes() == preview, name
 
 

@@ -2,10 +2,11 @@
 """Sends each stream to the picture's own file, by each kind of name, and expects it unchanged."""
 import itertools
 import os
-import subprocess
 from pathlib import Path
+from subprocess import PIPE
 
-PIPE = subprocess.PIPE
+from helpers import run
+
 REFUSAL = b"petportrait: the instructions would be written to the picture's own file\n"
 pet, preview = Path("pet.pgm"), Path("preview.png")
 pet.touch()
@@ -13,11 +14,10 @@ os.symlink("pet.pgm", "link")
 os.link("pet.pgm", "twin")
 
 
-def run(source, options, stdout, stderr):
+def outcome(source, options, stdout, stderr):
     preview.unlink(missing_ok=True)
     with open(pet, "rb") as stdin:
-        command = [os.environ["PROGRAM"], source, "--columns", "4", *options]
-        done = subprocess.run(command, stdin=stdin, stdout=stdout, stderr=stderr)
+        done = run(source, "--columns", "4", *options, stdin=stdin, stdout=stdout, stderr=stderr)
     return done.returncode, done.stdout, done.stderr, preview.exists()
 
 
@@ -33,16 +33,16 @@ for picture, source, name, mode, options in itertools.product(
     pet.write_bytes(picture)
     with open(name, mode) as file:
         before = pet.read_bytes()
-        assert run(source, options, file, PIPE) == (2, None, REFUSAL, False), case
-        assert run(source, options, file, file) == (2, None, None, False), case
+        assert outcome(source, options, file, PIPE) == (2, None, REFUSAL, False), case
+        assert outcome(source, options, file, file) == (2, None, None, False), case
 
         # Messages are left out, and the run is otherwise the same.
-        code, output, _, has_preview = run(source, options, PIPE, PIPE)
-        assert run(source, options, PIPE, file) == (code, output, None, has_preview), case
+        code, output, _, has_preview = outcome(source, options, PIPE, PIPE)
+        assert outcome(source, options, PIPE, file) == (code, output, None, has_preview), case
     assert pet.read_bytes() == before, case
 
 # Only a regular file is at risk, so a terminal can give the picture and take all that's printed.
 keyboard, terminal = os.openpty()
 os.write(keyboard, b"P2 1 1 1 0\n\x04")
-command = [os.environ["PROGRAM"], "/dev/stdin", "--columns", "1"]
-assert subprocess.run(command, stdin=terminal, stdout=terminal, stderr=terminal).returncode == 0
+streams = {"stdin": terminal, "stdout": terminal, "stderr": terminal}
+assert run("/dev/stdin", "--columns", "1", **streams).returncode == 0

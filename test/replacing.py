@@ -6,19 +6,9 @@ import signal
 import subprocess
 from pathlib import Path
 
+from helpers import PNG_START, PROGRAM, expect_refusal, instructions
+
 PICTURE = b"P5 2 1 255\nAz"
-PNG_START = b"\x89PNG\r\n\x1a\n"
-
-
-def run(source, preview):
-    command = [os.environ["PROGRAM"], source, "--columns", "8", "-p", preview]
-    return subprocess.run(command, input=PICTURE, capture_output=True)
-
-
-def folder():
-    return {path.name: (path.is_symlink(), path.read_bytes()) for path in Path().iterdir()}
-
-
 Path("pet.pgm").write_bytes(PICTURE)
 mine = Path("mine")
 os.symlink("mine", "link.png")
@@ -27,31 +17,28 @@ near_misses = [PNG_START[:at] + b"?" + PNG_START[at + 1 :] for at in range(8)]
 
 sources = ["pet.pgm", "/dev/stdin", "--sample"]
 for source, name in itertools.product(sources, ["mine", "link.png", "far.png"]):
-    instructions = run(source, "new.png").stdout
+    save_to = [source, "--columns", "8", "-p"]
+    printed = instructions(*save_to, "new.png", piped=PICTURE)
     preview = Path("new.png").read_bytes()
 
     for contents in [b"", PNG_START, PNG_START + PICTURE]:
         mine.write_bytes(contents)
-        done = run(source, name)
-        found = (done.returncode, done.stdout, mine.read_bytes())
-        assert found == (0, instructions, preview), (source, name, contents)
+        found = (instructions(*save_to, name, piped=PICTURE), mine.read_bytes())
+        assert found == (printed, preview), (source, name, contents)
 
     for contents in [PICTURE, b"\n", PNG_START[:7], b" " + preview, *near_misses]:
         mine.write_bytes(contents)
-        before = folder()
-        done = run(source, name)
-        found = (done.returncode, done.stdout, folder())
-        assert found == (2, b"", before), (source, name, contents)
-        assert f'"{name}", which isn\'t a PNG' in done.stderr.decode()
+        expect_refusal(f'"{name}", which isn\'t a PNG', *save_to, name, piped=PICTURE)
 
 # A link that leads nowhere is a new name.
 mine.unlink()
-assert run("--sample", "far.png").returncode == 0 and mine.read_bytes().startswith(PNG_START)
+instructions("--sample", "--columns", "8", "-p", "far.png")
+assert mine.read_bytes().startswith(PNG_START)
 
 
 def save_through_link(meanwhile):
     """Stops a poster's save partway, to write a note in the link's file and call `meanwhile`."""
-    command = [os.environ["PROGRAM"], "--sample", "--columns", "400", "--lines", "310"]
+    command = [PROGRAM, "--sample", "--columns", "400", "--lines", "310"]
     for _ in range(50):
         mine.write_bytes(b"")
         names = set(os.listdir())

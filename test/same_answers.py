@@ -3,9 +3,8 @@
 import hashlib
 import os
 import random
-import subprocess
 
-PROGRAM = os.environ["PROGRAM"]
+from helpers import instructions, portrait, run
 
 
 def photo(width, height, seed):
@@ -40,9 +39,7 @@ def binary(width, height):
 
 
 def digest(*arguments, piped=None):
-    instructions = subprocess.check_output([PROGRAM, *arguments], input=piped)
-    with open("preview.png", "rb") as preview:
-        return hashlib.sha256(instructions + preview.read()).hexdigest()[:16]
+    return hashlib.sha256(b"".join(portrait(*arguments, piped=piped))).hexdigest()[:16]
 
 
 def check(expected, picture, options=""):
@@ -74,8 +71,7 @@ assert digest("--sample") == "155a755183305951"
 assert digest("/dev/stdin", piped=large) == "e0b394e84278d368"
 
 # A device takes the preview too, though it can't be replaced as a file is.
-instructions = subprocess.check_output([PROGRAM, "--sample"])
-assert subprocess.check_output([PROGRAM, "--sample", "--preview", "/dev/null"]) == instructions
+assert instructions("--sample", "--preview", "/dev/null") == instructions("--sample")
 if os.path.exists("/dev/full"):
-    full = subprocess.run([PROGRAM, "--sample", "--preview", "/dev/full"], capture_output=True)
+    full = run("--sample", "--preview", "/dev/full")
     assert (full.returncode, full.stdout) == (3, b"") and b"the disk is full" in full.stderr

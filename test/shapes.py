@@ -1,24 +1,19 @@
 #!/usr/bin/env python3
 """Marks pets in a 12-megapixel photo, in each kind of PGM, and in the sample."""
 import math
-import os
 import random
 import resource
-import subprocess
 from pathlib import Path
+
+from helpers import expect_refusal, portrait
 
 WIDTH, HEIGHT = 3024, 4032
 rng = random.Random(1)
 
 
-def run(*arguments, piped=None):
-    instructions = subprocess.check_output([os.environ["PROGRAM"], *arguments], input=piped)
-    return instructions, Path("preview.png").read_bytes()
-
-
 def cpu_seconds(*arguments):
     before = resource.getrusage(resource.RUSAGE_CHILDREN)
-    run(*arguments)
+    portrait(*arguments)
     after = resource.getrusage(resource.RUSAGE_CHILDREN)
     return after.ru_utime + after.ru_stime - before.ru_utime - before.ru_stime
 
@@ -27,9 +22,9 @@ def binary(rows):
     return b"P5 %d %d 255\n" % (len(rows[0]), len(rows)) + b"".join(rows)
 
 
-def portrait(picture, *options):
+def portrait_of(picture, *options):
     Path("pet.pgm").write_bytes(picture)
-    return run("pet.pgm", *options)
+    return portrait("pet.pgm", *options)
 
 
 def outline(points):
@@ -57,37 +52,35 @@ for points in [ring, zigzag]:
 # A box is a crop, whether that's then shrunk or enlarged.
 for left, top, width, height in [(701, 333, 2001, 5000), (-9, 4000, 40, 17), (3023, 0, 1, 4032)]:
     cropped = [row[max(left, 0) : left + width] for row in rows[top : top + height]]
-    assert run("photo.pgm", f"--box={left},{top},{width},{height}") == portrait(binary(cropped))
+    box = f"--box={left},{top},{width},{height}"
+    assert portrait("photo.pgm", box) == portrait_of(binary(cropped))
 
 # This triangle keeps the pixels on the diagonal and to its left.
 triangle = outline([(0, 0), (1000000, 1000000), (0, 1000000)])
-expected = run("photo.pgm", *triangle)
-assert run("/dev/stdin", *triangle, piped=photo) == expected
+expected = portrait("photo.pgm", *triangle)
+assert portrait("/dev/stdin", *triangle, piped=photo) == expected
 other_room = [(row[: y + 1] + rng.randbytes(WIDTH))[:WIDTH] for y, row in enumerate(rows)]
-assert portrait(binary(other_room), *triangle) == expected
+assert portrait_of(binary(other_room), *triangle) == expected
 
 # Each kind of PGM gives one portrait, and is refused if it ends early, far from the shapes.
 small = [row[:300] for row in rows[:200]]
 pixels = b"".join(small)
 shapes = ["--oval", "-20,10,150,120", "--box", "200,5,60,60", "--outline", "9,9 290,90 9,150"]
-expected = portrait(binary(small), *shapes)
+expected = portrait_of(binary(small), *shapes)
 for picture in [
     binary(small),
     b"P5 300 200 65535\n" + b"".join(bytes([shade, shade]) for shade in pixels),
     b"P2 300 200 255\n" + b"".join(b"%d\n" % shade for shade in pixels),
 ]:
-    assert portrait(picture, *shapes) == run("/dev/stdin", *shapes, piped=picture) == expected
+    assert portrait_of(picture, *shapes) == expected
+    assert portrait("/dev/stdin", *shapes, piped=picture) == expected
     Path("pet.pgm").write_bytes(picture[:-9])
     for source in ["pet.pgm", "/dev/stdin"]:
-        command = [os.environ["PROGRAM"], source, *shapes]
-        done = subprocess.run(command, input=picture[:-9], capture_output=True)
-        assert (done.returncode, done.stdout) == (2, b"")
-        assert Path("preview.png").read_bytes() == expected[1]
-        assert b"ends before its last pixel" in done.stderr
+        expect_refusal("ends before its last pixel", source, *shapes, piped=picture[:-9])
 
-assert run("--sample", "--box", "0,0,384,496") == run("--sample")
+assert portrait("--sample", "--box", "0,0,384,496") == portrait("--sample")
 
 # These are README.md's examples.
-assert b"80 columns wide and 61 lines tall" in run("--sample", "--oval", "70,50,250,320")[0]
-head = run("--sample", "--box", "0,40,384,280", "--outline", "85,320 285,320 250,385 120,385")
-assert b"80 columns wide and 43 lines tall" in head[0]
+assert b"80 columns wide and 61 lines tall" in portrait("--sample", "--oval", "70,50,250,320")[0]
+head = ["--box", "0,40,384,280", "--outline", "85,320 285,320 250,385 120,385"]
+assert b"80 columns wide and 43 lines tall" in portrait("--sample", *head)[0]
