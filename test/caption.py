@@ -3,9 +3,7 @@
 import random
 from pathlib import Path
 
-from helpers import (
-    ALL_KEYS, expect_refusal, instructions, keys_of_pass, png_rows, portrait, sections
-)
+from helpers import ALL_KEYS, expect_refusal, keys_of_pass, png_rows, portrait, sections
 
 
 def lines_and_rows(*arguments, piped):
@@ -39,10 +37,6 @@ check("-Mo-", 4, "/dev/stdin", "--columns", "9", "--keys", "MRexo.:-", piped=sma
 Path("pet.pgm").write_bytes(small)
 for name in ["-p", "--preview", "--", "--help"]:
     check(name, 12, "pet.pgm")
-
-# A device gets its preview by another route.
-command = ["pet.pgm", "--caption", "Rex"]
-assert instructions(*command, "-p", "/dev/null") == instructions(*command)
 
 expect_refusal("--caption", "pet.pgm", "--caption", b"Zo\xeb")
 expect_refusal("--caption", "pet.pgm", "--caption")

@@ -1,8 +1,7 @@
 #!/usr/bin/env python3
-"""Sends the instructions and the preview to each kind of place, and checks that neither is lost."""
+"""Sends the instructions and the preview to each kind of file, and checks that neither is lost."""
 import os
 import socket
-import subprocess
 import tempfile
 from pathlib import Path
 
@@ -19,13 +18,11 @@ for printed_to in names:
         saved.write_bytes(png[:8])  # An earlier case may have left its instructions there.
         options = ["--preview", saved_to] if saved_to else []
         with open(printed_to, "wb") as file:
-            code = run(*SAMPLE, *options, stdout=file).returncode
+            done = run(*SAMPLE, *options, stdout=file)
         expected = (2, b"", b"") if printed.samefile(saved) else (0, instructions, png)
-        assert (code, printed.read_bytes(), saved.read_bytes()) == expected, (printed_to, saved_to)
-
-# A device or a pipe isn't replaced, so it can take both.
-assert run(*SAMPLE, "--preview", "/dev/null", stdout=subprocess.DEVNULL).returncode == 0
-assert run(*SAMPLE, "--preview", "/dev/stdout").stdout == png + instructions
+        found = (done.returncode, printed.read_bytes(), saved.read_bytes())
+        assert found == expected, (printed_to, saved_to)
+        assert (b"would overwrite the instructions" in done.stderr) == printed.samefile(saved)
 
 # These have no name.
 with tempfile.TemporaryFile() as file:

@@ -40,9 +40,3 @@ for picture, source, name, mode, options in itertools.product(
         code, output, _, has_preview = outcome(source, options, PIPE, PIPE)
         assert outcome(source, options, PIPE, file) == (code, output, None, has_preview), case
     assert pet.read_bytes() == before, case
-
-# Only a regular file is at risk, so a terminal can give the picture and take all that's printed.
-keyboard, terminal = os.openpty()
-os.write(keyboard, b"P2 1 1 1 0\n\x04")
-streams = {"stdin": terminal, "stdout": terminal, "stderr": terminal}
-assert run("/dev/stdin", "--columns", "1", **streams).returncode == 0

@@ -30,6 +30,12 @@ for source, name in itertools.product(sources, ["mine", "link.png", "far.png"]):
         mine.write_bytes(contents)
         expect_refusal(f'"{name}", which isn\'t a PNG', *save_to, name, piped=PICTURE)
 
+# A link is another name for the picture. A pipe hides its name, but it still isn't a PNG.
+for picture in [PICTURE, b"P2 1 1 1 0"]:
+    mine.write_bytes(picture)
+    expect_refusal("would overwrite the picture", "mine", "-p", "link.png")
+    expect_refusal("isn't a PNG", "/dev/stdin", "--columns", "8", "-p", "mine", piped=picture)
+
 # A link that leads nowhere is a new name.
 mine.unlink()
 instructions("--sample", "--columns", "8", "-p", "far.png")

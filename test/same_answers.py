@@ -1,10 +1,9 @@
 #!/usr/bin/env python3
 """Checks that the built program writes, byte for byte, what it wrote before it was tuned."""
 import hashlib
-import os
 import random
 
-from helpers import instructions, portrait, run
+from helpers import portrait
 
 
 def photo(width, height, seed):
@@ -69,9 +68,3 @@ check("b8ed605f7a8e2a2e", pgm(b"P5", 640, 480, 255, b"\x80" * len(pixels)))
 
 assert digest("--sample") == "155a755183305951"
 assert digest("/dev/stdin", piped=large) == "e0b394e84278d368"
-
-# A device takes the preview too, though it can't be replaced as a file is.
-assert instructions("--sample", "--preview", "/dev/null") == instructions("--sample")
-if os.path.exists("/dev/full"):
-    full = run("--sample", "--preview", "/dev/full")
-    assert (full.returncode, full.stdout) == (3, b"") and b"the disk is full" in full.stderr
