@@ -10,7 +10,8 @@ They hold with shapes and a caption too. The code's comments cite them by number
 2. If I follow the instructions with the built-in letter shapes, I get the preview, pixel for pixel.
 3. I'm never asked to press a key that my machine doesn't have, or one that I said is missing or
    broken, wherever on the command line I said it. The space bar is the one exception. An accented
-   key is never taken for the plain one, and a caption that needs a missing or broken key is refused.
+   key is never taken for the plain one, and a caption that needs a missing or broken key is
+   refused.
 4. The portrait and its caption fit on the paper that I said I have.
 5. The program never writes to my picture, within the limit that README.md gives for printed text.
    A preview never replaces a file of mine that has something in it and isn't a PNG, however the
@@ -55,8 +56,8 @@ They hold with shapes and a caption too. The code's comments cite them by number
 - It keeps the picture's shape to the nearest character, and a small picture is enlarged.
 - The paper's size is limited only by what a PNG can hold.
 - The picture's shades are stretched from bare paper to the darkest ink, leaving out its darkest and
-  lightest hundredths. A picture that's nearly all one shade isn't stretched, and nor is one where no
-  scaled pixel's center falls on a kept pixel. A scaled pixel near a shape's edge counts with the
+  lightest hundredths. A picture that's nearly all one shade isn't stretched, and nor is one where
+  no scaled pixel's center falls on a kept pixel. A scaled pixel near a shape's edge counts with the
   white that scaling has blended into it.
 - Where two strikes overlap, the second darkens its share of what the first left bare. A key may be
   struck twice in one place, which makes it darker.
@@ -66,8 +67,8 @@ They hold with shapes and a caption too. The code's comments cite them by number
   pass are left out.
 
 ### Captions
-- Only plain spaces are dropped from a caption's ends. A tab, a line break or any other kind of space
-  is refused there too. So is a character that only looks like a key, such as the Kelvin sign.
+- Only plain spaces are dropped from a caption's ends. A tab, a line break or any other kind of
+  space is refused there too. So is a character that only looks like a key, such as the Kelvin sign.
 - Only the last `--caption` is checked. If it's empty or all spaces, `--lines` may be 1 or 2.
 
 ### The preview
@@ -79,7 +80,7 @@ They hold with shapes and a caption too. The code's comments cite them by number
 ### Which refusal is given
 - A run whose instructions are going to its picture is refused before anything else is checked.
 - A caption's characters and `--lines` are checked before the picture is read. Then the picture has
-  to be sound, the shapes have to keep some of it, the portrait mustn't be too large, and the caption
-  has to fit its width, in that order.
+  to be sound, the shapes have to keep some of it, the portrait mustn't be too large, and the
+  caption has to fit its width, in that order.
 - If the preview would replace the picture, or the file that the instructions are going to, the
   message says which it is, and not that it isn't a PNG.
