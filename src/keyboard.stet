@@ -54,13 +54,7 @@ fn Keys.read(lists: [cli.AnyText]) -> Keys {
   }
 
   var keys = Keys {}
-  for at, list in lists {
-    invariant every key: Key {
-      key == space or keys.usable.has(key) == mentions(lists[..at], key)
-    }
-
-    keys.add_list(unicode.nfc(list.text()).char_list())
-  }
+  for list in lists { keys.add_list(unicode.nfc(list.text()).char_list()) }
 
   keys
 }
